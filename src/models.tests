@@ -1,0 +1,27 @@
+// Signals and slow, obvious versions that the other tests share.
+
+import math { tau }
+import random
+import ./complex { Complex }
+
+// Returns samples that are spread evenly from -1 to 1.
+pub fn noise(length: Size, seed: Int) -> List<F64> {
+  var rng = random.new(seed)
+  List.filled_by(length, _ => 2.0 * rng.float() - 1.0)
+}
+
+// One bin of the Fourier transform, straight from its definition.
+pub fn slow_bin(values: [Complex], bin: Int) -> Complex {
+  var re = 0.0, im = 0.0
+  for n, value in values {
+    angle = -tau * F64(bin * n % values.size) / F64(values.size)
+    re += value.re * angle.cos() - value.im * angle.sin()
+    im += value.re * angle.sin() + value.im * angle.cos()
+  }
+
+  Complex { re, im }
+}
+
+pub fn is_close(a: Complex, b: Complex) -> Bool {
+  a.re.is_near(b.re, 1e-12) and a.im.is_near(b.im, 1e-12)
+}
