@@ -1,0 +1,17 @@
+// Where frames lie on a signal.
+//
+// Frames are centered on multiples of the hop, and every one that touches the signal is kept, even
+// if its center is outside it. So the first and last samples are overlapped like all the others.
+
+pub data Framing { size: Size, hop: Size } where 1 <= hop <= size
+
+// The number of frames that are centered before the first sample.
+pub fn Framing.leading_frames(self) -> Size { (@size - @size / 2 - 1) / @hop }
+
+pub fn Framing.center(self, frame: Int) -> Int { (frame - @leading_frames()) * @hop }
+
+pub fn Framing.start(self, frame: Int) -> Int { @center(frame) - @size / 2 }
+
+pub fn Framing.frame_count(self, length: Size) -> Int {
+  if length == 0 { 0 } else { (length - 1 - @start(0)) / @hop + 1 }
+}

@@ -1,0 +1,69 @@
+// The tapers that frames are multiplied by, and the test of whether one suits a hop.
+
+import math { tau }
+
+// The named windows are periodic, as is usual for overlapping frames. They're listed from the
+// narrowest peaks to the least leakage. Custom weights are scaled so that the largest is 1 or -1.
+pub type Window =
+  | rectangular
+  | sine
+  | hamming
+  | hann
+  | blackman
+  | blackman_harris
+  | custom(List<F64>)
+
+// Rebuilding divides a sample's rounding errors by its weight. Below this weight, that would cost
+// more than five of a float's sixteen digits, so the sample counts as lost.
+pub const min_weight = 1e-5
+
+pub fn weights_of(window: Window, size: Size) -> List<F64> {
+  match window {
+    :rectangular => List.filled(size, 1.0)
+    :sine => List.filled_by(size, n => (tau * F64(n) / F64(2 * size)).sin())
+    :hamming => cosine_sum([0.54, -0.46], size)
+    :hann => cosine_sum([0.5, -0.5], size)
+    :blackman => cosine_sum([0.42, -0.5, 0.08], size)
+    :blackman_harris => cosine_sum([0.35875, -0.48829, 0.14128, -0.01168], size)
+    :custom(weights) => scaled_to_one(weights)
+  }
+}
+
+fn cosine_sum(terms: [F64], size: Size) -> List<F64> {
+  List.filled_by(size, n => {
+    var weight = 0.0
+    for order, term in terms {
+      weight += term * (tau * F64(order) * F64(n) / F64(size)).cos()
+    }
+
+    weight
+  })
+}
+
+fn scaled_to_one(weights: [F64]) -> List<F64> {
+  var largest = 0.0
+  for weight in weights { largest = max(largest, weight.abs()) }
+  if largest == 0.0 { weights } else { weights.map(weight => weight / largest) }
+}
+
+// A sample meets the window at positions that are a hop apart. This says that one of them has
+// enough weight, for the samples whose first position is `offset`.
+pub spec fn keeps_offset(weights: [F64], hop: Int, offset: Int) -> Bool {
+  hop >= 1 and any at in 0..weights.size { at % hop == offset and weights[at].abs() >= min_weight }
+}
+
+// Returns the first offset into a frame whose sample no frame gives enough weight to.
+pub fn first_lost_offset(weights: [F64], hop: Size) -> Int? {
+  require hop >= 1
+
+  claim (result is none) == every offset in 0..hop { keeps_offset(weights, hop, offset) }
+
+  var is_kept = List.filled(hop, false)
+  for at, weight in weights {
+    invariant every offset in 0..hop { is_kept[offset] == keeps_offset(weights[..at], hop, offset) }
+
+    if weight.abs() >= min_weight { is_kept[at % hop] = true }
+  }
+
+  is_kept.find(false)
+}
