@@ -5,9 +5,12 @@
 pub module
 
 import math
+import ./src/complex
 import ./src/framing { Framing }
-import ./src/window as windows { first_lost_offset, keeps_offset, weights_of }
+import ./src/real_fft { RealFft }
+import ./src/window as windows { first_lost_offset, inverse_weights_of, keeps_offset, weights_of }
 
+pub type Complex = complex.Complex
 pub type Window = windows.Window
 
 pub type PlanError =
@@ -35,7 +38,13 @@ PlanError is Shown {
 }
 
 // A window and a hop that lose no sample. One plan serves any number of signals.
-pub type Plan { pub readonly sample_rate: F64, framing: Framing, weights: List<F64> }
+pub type Plan {
+  pub readonly sample_rate: F64,
+  framing: Framing,
+  weights: List<F64>,
+  inverse_weights: List<F64>,
+  fft: RealFft,
+}
   claim @weights.size == @framing.size
   claim every offset in 0..@framing.hop { keeps_offset(@weights, @framing.hop, offset) }
 
@@ -58,5 +67,84 @@ pub fn Plan.new(sample_rate: F64, size: Int, hop: Int, window: Window = :hann) -
   // A tone's strength is measured against this sum.
   if math.sum(weights) < windows.min_weight { fail :not_a_taper }
 
-  Plan { sample_rate, framing: Framing { size, hop }, weights }
+  inverse_weights = inverse_weights_of(weights, hop)
+  Plan { sample_rate, framing: Framing { size, hop }, weights, inverse_weights, fft: RealFft(size) }
+}
+
+// Samples beyond this are refused. It leaves room for the sums in a transform of any size.
+pub const max_sample = 1e250
+
+// One such sample would spoil every frame that it's in.
+pub data BadSample { index: Int }
+
+BadSample is Shown {
+  fn text(self) -> Text {
+    "sample {@index} isn't a number from -{max_sample} to {max_sample}"
+  }
+}
+
+// A signal's transform. `frames[frame][bin]` is the unscaled Fourier coefficient of that tapered
+// frame, with its phase measured from the frame's start. Bins run from 0 Hz to half the sample
+// rate.
+pub type Spectrogram {
+  plan: Plan,
+  pub readonly signal_length: Size,
+  pub readonly frames: List<List<Complex>>,
+}
+
+// Transforms a signal of any length. Frames that hang over its ends see silence there.
+pub fn Plan.analyze(self, signal: [F64]) -> Spectrogram fails BadSample {
+  claim succeeds == signal.all(sample => sample.abs() <= max_sample)
+  claim if succeeds { result.signal_length == signal.size }
+
+  if signal.find_where(sample => not (sample.abs() <= max_sample)) is some(index) {
+    fail BadSample { index }
+  }
+
+  var frames = List<List<Complex>>()
+  var tapered = List.filled(@framing.size, 0.0), scratch = @fft.scratch()
+  for frame in 0..@framing.frame_count(signal.size) {
+    start = @framing.start(frame)
+    (first, end) = @framing.overlap(frame, signal.size)
+    tapered.fill(0.0)
+    for at in first..end { tapered[at] = signal[start + at] * @weights[at] }
+
+    var bins = List.filled(@bin_count(), Complex {})
+    @fft.forward(tapered, edit bins, edit scratch)
+    frames.push(bins)
+  }
+
+  Spectrogram { plan: self, signal_length: signal.size, frames }
+}
+
+pub fn Plan.bin_count(self) -> Size { @framing.size / 2 + 1 }
+
+// The time at a frame's center. The first and last few frames are centered outside the signal.
+pub fn Spectrogram.time(self, frame: Int) -> F64 {
+  F64(@plan.framing.center(frame)) / @plan.sample_rate
+}
+
+pub fn Spectrogram.frequency(self, bin: Int) -> F64 { F64(bin) * @plan.bin_width() }
+
+// The hertz from one bin to the next.
+pub fn Plan.bin_width(self) -> F64 { @sample_rate / F64(@framing.size) }
+
+// Turns the transform back into a signal. If nothing was edited, that's the original within
+// rounding.
+pub fn Spectrogram.rebuild(self) -> List<F64> {
+  claim result.size == @signal_length
+
+  framing = @plan.framing
+  var signal = List.filled(@signal_length, 0.0)
+  var tapered = List.filled(framing.size, 0.0), scratch = @plan.fft.scratch()
+  for frame, bins in @frames {
+    @plan.fft.inverse(bins, edit tapered, edit scratch)
+    start = framing.start(frame)
+    (first, end) = framing.overlap(frame, @signal_length)
+    for at in first..end {
+      signal[start + at] += tapered[at] * @plan.inverse_weights[at]
+    }
+  }
+
+  signal
 }

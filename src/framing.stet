@@ -15,3 +15,8 @@ pub fn Framing.start(self, frame: Int) -> Int { @center(frame) - @size / 2 }
 pub fn Framing.frame_count(self, length: Size) -> Int {
   if length == 0 { 0 } else { (length - 1 - @start(0)) / @hop + 1 }
 }
+
+// Returns the first position in a frame that lies on the signal, and the one after the last.
+pub fn Framing.overlap(self, frame: Int, length: Size) -> (Int, Int) {
+  (max(0, -@start(frame)), min(@size, length - @start(frame)))
+}

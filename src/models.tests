@@ -25,3 +25,11 @@ pub fn slow_bin(values: [Complex], bin: Int) -> Complex {
 pub fn is_close(a: Complex, b: Complex) -> Bool {
   a.re.is_near(b.re, 1e-12) and a.im.is_near(b.im, 1e-12)
 }
+
+pub fn tone(length: Size, sample_rate: F64, frequency: F64, amplitude: F64 = 1.0) -> List<F64> {
+  List.filled_by(length, n => amplitude * (tau * frequency * F64(n) / sample_rate).cos())
+}
+
+pub fn signals_agree(a: [F64], b: [F64], tolerance: F64) -> Bool {
+  a.size == b.size and every n in 0..a.size { a[n].is_near(b[n], tolerance) }
+}

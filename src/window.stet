@@ -67,3 +67,14 @@ pub fn first_lost_offset(weights: [F64], hop: Size) -> Int? {
 
   is_kept.find(false)
 }
+
+// Returns the weights that rebuilding multiplies each frame by before it adds them up. They undo
+// the window exactly, and after an edit they give the signal whose transform is nearest, by least
+// squares.
+pub fn inverse_weights_of(weights: [F64], hop: Size) -> List<F64> {
+  require hop >= 1
+
+  var energy = List.filled(hop, 0.0)
+  for at, weight in weights { energy[at % hop] += weight * weight }
+  List.filled_by(weights.size, at => weights[at] / energy[at % hop])
+}
