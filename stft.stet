@@ -4,6 +4,8 @@
 
 pub module
 
+part masks
+
 import math
 import ./src/complex
 import ./src/framing { Framing }
@@ -42,6 +44,7 @@ pub type Plan {
   pub readonly sample_rate: F64,
   framing: Framing,
   weights: List<F64>,
+  weight_sum: F64,
   inverse_weights: List<F64>,
   fft: RealFft,
 }
@@ -65,10 +68,18 @@ pub fn Plan.new(sample_rate: F64, size: Int, hop: Int, window: Window = :hann) -
   if first_lost_offset(weights, hop) is some(offset) { fail :unrecoverable(offset) }
 
   // A tone's strength is measured against this sum.
-  if math.sum(weights) < windows.min_weight { fail :not_a_taper }
+  weight_sum = math.sum(weights)
+  if weight_sum < windows.min_weight { fail :not_a_taper }
 
   inverse_weights = inverse_weights_of(weights, hop)
-  Plan { sample_rate, framing: Framing { size, hop }, weights, inverse_weights, fft: RealFft(size) }
+  Plan {
+    sample_rate,
+    framing: Framing { size, hop },
+    weights,
+    weight_sum,
+    inverse_weights,
+    fft: RealFft(size),
+  }
 }
 
 // Samples beyond this are refused. It leaves room for the sums in a transform of any size.

@@ -1,0 +1,120 @@
+// Edits to a transform: muting regions, and scaling cells by a mask.
+
+part of stft
+
+import ./src/region
+
+pub type Region = region.Region
+
+// One bin of one frame, as a mask sees it. `amplitude` is that of a steady tone at this frequency
+// that would fill the cell. A frame that's centered outside the signal has the time of the nearest
+// sample, so that a mask from time 0 covers it.
+pub data Cell { frame: Int, bin: Int, time: F64, frequency: F64, amplitude: F64 }
+
+pub data BadRegion {}
+
+BadRegion is Shown {
+  fn text(self) -> Text { "a region needs start <= end and low <= high" }
+}
+
+pub data BadGain { frame: Int, bin: Int }
+
+BadGain is Shown {
+  fn text(self) -> Text {
+    "the gain for bin {@bin} of frame {@frame} isn't from 0 to 1"
+  }
+}
+
+// Zeroes each cell that the region touches. In the rebuilt signal, its edges fade over one frame.
+pub fn Spectrogram.mute(edit self, muted: Region) fails BadRegion {
+  claim succeeds == muted.is_valid()
+  claim if fails { identical(self, old self) }
+  claim @has_shape_of(old self)
+  claim if succeeds {
+    every frame, bins in @frames {
+      every bin, value in bins { identical(value, (old self).after_muting(muted, frame, bin)) }
+    }
+  }
+
+  if not muted.is_valid() { fail BadRegion {} }
+
+  for frame in 0..@frames.size {
+    invariant @has_shape_of(old self)
+    invariant every later in frame..@frames.size { identical(@frames[later], (old @frames)[later]) }
+    invariant every done in 0..frame {
+      every bin, value in @frames[done] {
+        identical(value, (old self).after_muting(muted, done, bin))
+      }
+    }
+
+    if not muted.touches(@frame_extent(frame)) { continue }
+
+    @frames[frame] = List.filled_by(@frames[frame].size, bin => {
+      if muted.touches(@extent(frame, bin)) { Complex {} } else { @frames[frame][bin] }
+    })
+  }
+}
+
+spec fn Spectrogram.after_muting(self, muted: Region, frame: Int, bin: Int) -> Complex {
+  if muted.touches(@extent(frame, bin)) { Complex {} } else { @frames[frame][bin] }
+}
+
+// Multiplies each cell by a gain from 0, which mutes it, to 1, which keeps it.
+pub fn Spectrogram.apply_mask(edit self, gain_of: fn(Cell) -> F64) fails BadGain {
+  claim if fails { identical(self, old self) }
+  claim @has_shape_of(old self)
+
+  // Every gain is checked before any is applied, so that a failure changes nothing.
+  var gains = List<List<F64>>()
+  for frame, bins in @frames {
+    row = List.filled_by(bins.size, bin => gain_of(@cell(frame, bin)))
+    if row.find_where(gain => not (0.0 <= gain <= 1.0)) is some(bin) { fail BadGain { frame, bin } }
+    gains.push(row)
+  }
+
+  for frame, edit bins in @frames {
+    for bin, edit value in bins { value = value * gains[frame][bin] }
+  }
+}
+
+pub fn Spectrogram.cell(self, frame: Int, bin: Int) -> Cell {
+  require 0 <= frame < @frames.size, 0 <= bin < @frames[frame].size
+
+  // A tone is shared between a bin and its mirror image, unless they're the same bin.
+  shares = if bin == 0 or 2 * bin == @plan.framing.size { 1.0 } else { 2.0 }
+  Cell {
+    frame,
+    bin,
+    time: @time_in_signal(F64(@plan.framing.center(frame))),
+    frequency: @frequency(bin),
+    amplitude: @frames[frame][bin].magnitude() * shares / @plan.weight_sum,
+  }
+}
+
+// The region that a cell stands for, which reaches halfway to its neighbors.
+pub fn Spectrogram.extent(self, frame: Int, bin: Int) -> Region {
+  Region {
+    ..@frame_extent(frame),
+    low: max((F64(bin) - 0.5) * @plan.bin_width(), 0.0),
+    high: min((F64(bin) + 0.5) * @plan.bin_width(), @plan.sample_rate / 2.0),
+  }
+}
+
+fn Spectrogram.frame_extent(self, frame: Int) -> Region {
+  center = F64(@plan.framing.center(frame))
+  half_hop = F64(@plan.framing.hop) / 2.0
+  Region { start: @time_in_signal(center - half_hop), end: @time_in_signal(center + half_hop) }
+}
+
+// The time of the point on the signal that's nearest to a position in samples.
+fn Spectrogram.time_in_signal(self, position: F64) -> F64 {
+  max(0.0, min(position, F64(@signal_length - 1))) / @plan.sample_rate
+}
+
+// Nothing differs but the values in the cells.
+pub spec fn Spectrogram.has_shape_of(self, other: Spectrogram) -> Bool {
+  identical(@plan, other.plan)
+    and @signal_length == other.signal_length
+    and @frames.size == other.frames.size
+    and every frame, bins in @frames { bins.size == other.frames[frame].size }
+}

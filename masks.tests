@@ -1,0 +1,103 @@
+import ./src/models { noise, signals_agree, tone }
+
+// Frames are 20 ms apart and 80 ms long, and bins are 12.5 Hz apart.
+fn analyze_at_800(signal: [F64]) -> Spectrogram { Plan(800.0, 64, 16).analyze(signal) }
+
+fn hum_and_whistle() -> List<F64> {
+  (hum, whistle) = (tone(800, 800.0, 50.0), tone(800, 800.0, 300.0, 0.2))
+  List.filled_by(800, n => hum[n] + whistle[n])
+}
+
+test "muting a region removes its tone for that time, and nothing else" {
+  signal = hum_and_whistle()
+  var spectrogram = analyze_at_800(signal)
+  spectrogram.mute(Region { start: 0.3, end: 0.7, low: 275.0, high: 325.0 })
+  rebuilt = spectrogram.rebuild()
+
+  // The region is samples 240 to 560, and the fades reach half a frame each way.
+  expect signals_agree(rebuilt[..208], signal[..208], 1e-12)
+  expect signals_agree(rebuilt[272..528], tone(800, 800.0, 50.0)[272..528], 1e-12)
+  expect signals_agree(rebuilt[592..], signal[592..], 1e-12)
+}
+
+test "a region that's smaller than a cell mutes just the cell that it's in" {
+  original = analyze_at_800(noise(200, 1))
+  var spectrogram = copy original
+  spectrogram.mute(Region { start: 0.104, end: 0.105, low: 58.0, high: 58.0 })
+  for frame, bins in spectrogram.frames {
+    for bin, value in bins {
+      is_nearest = spectrogram.time(frame) == 0.1 and spectrogram.frequency(bin) == 62.5
+      expect value == if is_nearest { Complex {} } else { original.frames[frame][bin] }
+    }
+  }
+}
+
+test "muting from the first sample to the last leaves only silence" {
+  length = each(1, 100, 113)
+  var spectrogram = analyze_at_800(noise(length, 1))
+  spectrogram.mute(
+    each(Region {}, Region { start: 0.0, end: F64(length - 1) / 800.0, low: 0.0, high: 400.0 })
+  )
+  expect spectrogram.rebuild() == List.filled(length, 0.0)
+}
+
+test "a region outside the signal mutes nothing" {
+  original = analyze_at_800(noise(each(0, 80), 1))
+  var spectrogram = copy original
+  spectrogram.mute(
+    each(
+      Region { end: -0.001 },
+      Region { start: 0.1 },
+      Region { high: -1.0 },
+      Region { low: 401.0 },
+    )
+  )
+  expect spectrogram.frames == original.frames
+}
+
+test "a region that's backward or not a number is refused" {
+  var spectrogram = analyze_at_800(noise(80, 1))
+  bad = each(
+    Region { start: 2.0, end: 1.0 },
+    Region { low: 2.0, high: 1.0 },
+    Region { end: F64.nan() },
+  )
+  expect spectrogram.mute(bad) fails BadRegion {}
+}
+
+test "a soft mask from time 0 scales the whole signal" {
+  signal = noise(100, 1)
+  var spectrogram = analyze_at_800(signal)
+  spectrogram.apply_mask(cell => if 0.0 <= cell.time < 0.125 { 0.25 } else { 1.0 })
+  expect signals_agree(spectrogram.rebuild(), signal.map(sample => sample / 4.0), 1e-14)
+}
+
+test "a mask can choose cells by their strength or their frequency" {
+  by_strength = each(true, false)
+  var spectrogram = analyze_at_800(hum_and_whistle())
+  spectrogram.apply_mask(cell => {
+    is_hum = if by_strength { cell.amplitude > 0.3 } else { cell.frequency < 100.0 }
+    if is_hum { 1.0 } else { 0.0 }
+  })
+
+  expect signals_agree(spectrogram.rebuild()[64..736], tone(800, 800.0, 50.0)[64..736], 1e-12)
+}
+
+test "a cell's amplitude is its tone's, even in the first and last bins" {
+  bin = each(0, 9, 32)
+  spectrogram = analyze_at_800(tone(200, 800.0, 12.5 * F64(bin), 0.7))
+  expect spectrogram.cell(6, bin).amplitude.is_near(0.7, 1e-12)
+}
+
+test "a mask with a bad gain changes nothing" {
+  bad = each(-0.1, 1.1, F64.nan())
+  original = analyze_at_800(noise(80, 1))
+  var spectrogram = copy original
+  expect spectrogram.apply_mask(cell => if cell.frame == 3 and cell.bin == 5 {
+    bad
+  } else {
+    0.0
+  }) fails BadGain { frame: 3, bin: 5 }
+
+  expect spectrogram.frames == original.frames
+}
