@@ -4,12 +4,13 @@
 
 pub module
 
-part masks
+part masks, peaks
 
 import math
 import ./src/complex
 import ./src/framing { Framing }
 import ./src/real_fft { RealFft }
+import ./src/refiner { Refined, Refiner }
 import ./src/window as windows { first_lost_offset, inverse_weights_of, keeps_offset, weights_of }
 
 pub type Complex = complex.Complex
@@ -47,6 +48,7 @@ pub type Plan {
   weight_sum: F64,
   inverse_weights: List<F64>,
   fft: RealFft,
+  refiner: Refiner,
 }
   claim @weights.size == @framing.size
   claim every offset in 0..@framing.hop { keeps_offset(@weights, @framing.hop, offset) }
@@ -79,6 +81,7 @@ pub fn Plan.new(sample_rate: F64, size: Int, hop: Int, window: Window = :hann) -
     weight_sum,
     inverse_weights,
     fft: RealFft(size),
+    refiner: Refiner(weights),
   }
 }
 

@@ -1,0 +1,80 @@
+import math { tau }
+import ./src/models { noise, tone }
+
+// Bins are 1 Hz apart, and this frame lies wholly on a signal of 256 samples.
+const whole_frame = 3
+
+fn plan_with(window: Window) -> Plan { Plan(256.0, 256, 64, window) }
+
+test "a steady tone's frequency and amplitude are found wherever it falls between bins" {
+  // What's left is mostly leakage from the tone's mirror image, which the rectangle lets through.
+  (window, tolerance) = each(
+    (Window.rectangular, 1e-2),
+    (Window.hamming, 2e-3),
+    (Window.sine, 2e-4),
+    (Window.hann, 1e-4),
+    (Window.blackman, 1e-4),
+    (Window.blackman_harris, 1e-4),
+  )
+  plan = plan_with(window)
+  for frequency in [60.0, 60.004, 60.13, 60.37, 60.5, 60.51, 60.88] {
+    [peak] = plan.analyze(tone(256, 256.0, frequency, 3.0)).peaks(whole_frame, 0.5)
+      else panic("one tone has one peak")
+    expect peak.frequency.is_near(frequency, tolerance)
+    expect peak.amplitude.is_near(3.0, 3.0 * tolerance)
+    expect peak.time == 0.5
+  }
+}
+
+test "a tone that glides four bins in a frame is found at its middle" {
+  frequency = each(60.0, 60.2, 60.5)
+  signal = List.filled_by(256, n => {
+    time = F64(n) / 256.0 - 0.5
+    (tau * (frequency * time + 2.0 * time * time)).sin()
+  })
+
+  peaks = plan_with(:hann).analyze(signal).peaks(whole_frame, 0.1)
+  expect peaks.size == 1 and peaks[0].frequency.is_near(frequency, 0.02)
+}
+
+test "peaks come from low to high, without weak ones or a constant offset" {
+  (weak, strong) = (tone(256, 256.0, 20.2, 0.1), tone(256, 256.0, 90.7))
+  spectrogram = plan_with(:hann).analyze(List.filled_by(256, n => 5.0 + weak[n] + strong[n]))
+  expect spectrogram.peaks(whole_frame, 0.09).map(peak => peak.bin) == [20, 91]
+  expect spectrogram.peaks(whole_frame, 0.11).map(peak => peak.bin) == [91]
+}
+
+test "silence has no peaks" {
+  expect plan_with(:hann).analyze(List.filled(256, 0.0)).peaks(whole_frame, 0.0).is_empty()
+}
+
+test "huge and tiny tones are found too" {
+  amplitude = each(1e-300, max_sample)
+  peaks =
+    plan_with(:hann).analyze(tone(256, 256.0, 60.3, amplitude)).peaks(whole_frame, amplitude / 2.0)
+  expect peaks.size == 1 and peaks[0].frequency.is_near(60.3, 1e-4)
+  expect peaks[0].amplitude.is_near(amplitude, 1e-4 * amplitude)
+}
+
+test "a bin between two muted ones is a peak at its own frequency" {
+  var spectrogram = plan_with(:hann).analyze(tone(256, 256.0, 60.3))
+  spectrogram.apply_mask(cell => if cell.bin == 60 { 1.0 } else { 0.0 })
+  expect spectrogram.peaks(whole_frame, 0.0).map(peak => peak.frequency) == [60.0]
+}
+
+// With a hop of 1, the work grows as the square of the size.
+type FewWeights = List<u8> where it.size <= 32
+
+test "under any window, a peak is finite and within half a bin of its own" (
+  rest: FewWeights,
+  seed: u8,
+) {
+  weights = [1.0].list() + rest.map(weight => F64(weight)) + List.filled(6, 0.0)
+  plan = Plan(F64(weights.size), weights.size, 1, :custom(weights))
+  spectrogram = plan.analyze(noise(8, seed))
+  for frame in 0..spectrogram.frames.size {
+    for peak in spectrogram.peaks(frame, 0.0) {
+      expect peak.frequency.is_near(F64(peak.bin), 0.5) and peak.amplitude.is_finite()
+    }
+  }
+}
