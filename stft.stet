@@ -4,7 +4,7 @@
 
 pub module
 
-part masks, peaks
+part masks, peaks, tracks
 
 import math
 import ./src/complex

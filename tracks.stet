@@ -1,0 +1,200 @@
+// Links peaks into tracks that follow each tone from frame to frame.
+
+part of stft
+
+import ./src/pairing { End, pair_closest }
+
+pub data TrackRules {
+  min_amplitude: F64,  // Weaker peaks are ignored.
+  max_jump: F64,       // The most hertz from one of a track's peaks to the next, even across a gap.
+  max_gap: Int = 0,    // The most frames in a row that a track may miss.
+  min_peaks: Int = 1,  // Shorter tracks are left out.
+}
+
+pub type RulesError = bad_min_amplitude | bad_max_jump | bad_max_gap
+
+RulesError is Shown {
+  fn text(self) -> Text {
+    match self {
+      :bad_min_amplitude =>
+        "min_amplitude must be 0 or more, in the signal's units and not decibels"
+      :bad_max_jump => "max_jump must be 0 or more"
+      :bad_max_gap => "max_gap must be 0 or more"
+    }
+  }
+}
+
+// One tone's peaks, in order of time.
+pub type Track { pub readonly peaks: List<Peak> } where peaks.size >= 1
+
+pub fn Track.first(self) -> Peak { @peaks[0] }
+
+pub fn Track.last(self) -> Peak { @peaks[@peaks.size - 1] }
+
+pub fn Track.strongest(self) -> Peak {
+  @peaks.max_by(peak => peak.amplitude) else panic("a track has a peak")
+}
+
+// The seconds from the first peak to the last.
+pub fn Track.lifetime(self) -> F64 { @last().time - @first().time }
+
+// Follows the tones through the frames that are centered on the signal. Tracks come in the order
+// that they start, and from low to high if they start together.
+pub fn Spectrogram.tracks(self, rules: TrackRules) -> List<Track> fails RulesError {
+  claim succeeds == (rules.min_amplitude >= 0.0 and rules.max_jump >= 0.0 and rules.max_gap >= 0)
+  claim if succeeds {
+    every track in result { track.obeys(rules) and track.peaks.size >= rules.min_peaks }
+  }
+
+  claim if succeeds {
+    every frame: Int {
+      every bin: Int { times_used(result, frame, bin) <= 1 }
+    }
+  }
+
+  if not (rules.min_amplitude >= 0.0) { fail :bad_min_amplitude }
+  if not (rules.max_jump >= 0.0) { fail :bad_max_jump }
+  if rules.max_gap < 0 { fail :bad_max_gap }
+
+  var open = List<Track>(), ended = List<Track>()
+  first_frame = @plan.framing.leading_frames()
+  for frame in first_frame..first_frame + @signal_length.ceil_div(@plan.framing.hop) {
+    invariant every track in open { track.obeys(rules) and track.can_reach(frame, rules) }
+    invariant every track in ended { track.obeys(rules) }
+    invariant every other: Int {
+      every bin: Int {
+        times_used(open, other, bin) + times_used(ended, other, bin)
+          <= if other < frame { 1 } else { 0 }
+      }
+    }
+
+    peaks = @peaks(frame, rules.min_amplitude)
+    proof peaks_are_new(peaks, frame)
+    link(edit open, peaks, frame, rules)
+    open = end_lost_tracks(open, edit ended, frame + 1, rules)
+  }
+
+  long_tracks_in_order(ended + open, rules.min_peaks)
+}
+
+fn long_tracks_in_order(take tracks: List<Track>, min_peaks: Int) -> List<Track> {
+  claim every frame: Int {
+    every bin: Int {
+      times_used(result, frame, bin) <= times_used(old tracks, frame, bin)
+    }
+  }
+
+  tracks.retain(track => track.peaks.size >= min_peaks)
+  prove every frame: Int {
+    every bin: Int {
+      times_used(tracks, frame, bin) <= times_used(old tracks, frame, bin)
+    }
+  }
+
+  tracks.sort_by(track => (track.first().frame, track.first().bin))
+  tracks
+}
+
+// Adds each of a frame's peaks to an open track, or starts a new track with it.
+fn link(edit open: List<Track>, peaks: [Peak], frame: Int, rules: TrackRules) {
+  proved require every track in open { track.obeys(rules) and track.can_reach(frame, rules) }
+  proved require every peak in peaks { peak.frame == frame }
+
+  claim every track in open { track.obeys(rules) }
+  claim every other: Int {
+    every bin: Int {
+      times_used(open, other, bin) == times_used(old open, other, bin) + count_at(peaks, other, bin)
+    }
+  }
+
+  ends = open.map(track => End {
+    frequency: track.last().frequency,
+    is_paused: track.last().frame < frame - 1,
+  })
+
+  chosen = pair_closest(ends, peaks.map(peak => peak.frequency), rules.max_jump)
+  for at, peak in peaks {
+    invariant open.size >= (old open).size
+    invariant every track in open { track.obeys(rules) }
+    invariant every later in at..peaks.size {
+      if chosen[later] is some(index) { identical(open[index], (old open)[index]) }
+    }
+
+    invariant every other: Int {
+      every bin: Int {
+        times_used(open, other, bin)
+          == times_used(old open, other, bin) + count_at(peaks[..at], other, bin)
+      }
+    }
+
+    match chosen[at] {
+      some(index) => open[index].peaks.push(peak)
+      none => open.push(Track { peaks: [peak] })
+    }
+  }
+}
+
+// Moves the tracks that can't reach the next frame to `ended`, and returns the rest.
+fn end_lost_tracks(
+  take open: List<Track>,
+  edit ended: List<Track>,
+  next_frame: Int,
+  rules: TrackRules,
+) -> List<Track> {
+  proved require every track in open + ended { track.obeys(rules) }
+
+  claim every track in result { track.obeys(rules) and track.can_reach(next_frame, rules) }
+  claim every track in ended { track.obeys(rules) }
+  claim every frame: Int {
+    every bin: Int {
+      times_used(result, frame, bin) + times_used(ended, frame, bin)
+        == times_used(old open, frame, bin) + times_used(old ended, frame, bin)
+    }
+  }
+
+  var still_open = List<Track>()
+  for at, track in take open {
+    invariant every frame: Int {
+      every bin: Int {
+        times_used(still_open, frame, bin) + times_used(ended, frame, bin)
+          == times_used((old open)[..at], frame, bin) + times_used(old ended, frame, bin)
+      }
+    }
+
+    if track.can_reach(next_frame, rules) { still_open.push(track) } else { ended.push(track) }
+  }
+
+  still_open
+}
+
+fn Track.can_reach(self, frame: Int, rules: TrackRules) -> Bool {
+  0 <= frame - @last().frame - 1 <= rules.max_gap
+}
+
+// Each step goes forward in time, and neither jumps nor skips more than the rules allow.
+pub spec fn Track.obeys(self, rules: TrackRules) -> Bool {
+  every at in 1..@peaks.size {
+    (@peaks[at].frequency - @peaks[at - 1].frequency).abs() <= rules.max_jump
+      and 1 <= @peaks[at].frame - @peaks[at - 1].frame <= rules.max_gap + 1
+  }
+}
+
+// How often the peak in this frame and bin appears, over all the tracks.
+pub spec fn times_used(tracks: [Track], frame: Int, bin: Int) -> Int {
+  tracks.sum(track => count_at(track.peaks, frame, bin))
+}
+
+spec fn count_at(peaks: [Peak], frame: Int, bin: Int) -> Int {
+  peaks.count(peak => peak.frame == frame and peak.bin == bin)
+}
+
+proof fn peaks_are_new(peaks: [Peak], frame: Int) {
+  require every peak in peaks { peak.frame == frame }
+  require every bin: Int { peaks.count(peak => peak.bin == bin) <= 1 }
+
+  claim every other: Int {
+    every bin: Int {
+      count_at(peaks, other, bin) <= if other == frame { 1 } else { 0 }
+    }
+  }
+}

@@ -1,0 +1,124 @@
+import math { tau }
+import ./src/models { noise }
+
+// A tone that sounds from `start` to `end` seconds, and moves evenly between two frequencies.
+data Glide { from: F64, to: F64, start: F64 = 0.0, end: F64 = 1.0, amplitude: F64 = 1.0 }
+
+// One second of sound. Frames are 20 ms apart and 80 ms long, and bins are 12.5 Hz apart.
+fn spectrogram_of(glides: [Glide]) -> Spectrogram {
+  var signal = List.filled(800, 0.0)
+  for glide in glides {
+    slope = (glide.to - glide.from) / (glide.end - glide.start)
+    for n, edit sample in signal {
+      age = F64(n) / 800.0 - glide.start
+      if 0.0 <= age < glide.end - glide.start {
+        sample += glide.amplitude * (tau * age * (glide.from + slope * age / 2.0)).sin()
+      }
+    }
+  }
+
+  Plan(800.0, 64, 16).analyze(signal)
+}
+
+const usual = TrackRules { min_amplitude: 0.3, max_jump: 10.0 }
+
+test "tracks start, glide and end with their tones" {
+  tracks = spectrogram_of([
+    Glide { from: 60.0, to: 160.0, start: 0.2, end: 0.7, amplitude: 2.0 },
+    Glide { from: 303.0, to: 303.0 },
+  ]).tracks(usual)
+
+  expect tracks.map(track => (track.first().time, track.last().time)) == [(0.0, 0.98), (0.2, 0.7)]
+  (steady, rising) = (tracks[0], tracks[1])
+  expect rising.lifetime().is_near(0.5, 1e-12)
+  expect rising.strongest().amplitude.is_near(2.0, 0.02)
+
+  // The first and last two frames are only partly filled by the tone.
+  for peak in steady.peaks[2..48] {
+    // The other tone starts and stops with a click, which reaches every bin.
+    hears_click = peak.time.is_near(0.2, 0.03) or peak.time.is_near(0.7, 0.03)
+    expect peak.frequency.is_near(303.0, if hears_click { 0.5 } else { 0.02 })
+  }
+
+  for peak in rising.peaks[2..24] { expect peak.frequency.is_near(20.0 + 200.0 * peak.time, 0.1) }
+}
+
+test "a leap ends one track and starts another, unless it's allowed" {
+  spectrogram = spectrogram_of([
+    Glide { from: 100.0, to: 100.0, end: 0.51 },
+    Glide { from: 200.0, to: 200.0, start: 0.51 },
+  ])
+  expect spectrogram.tracks(TrackRules { min_amplitude: 0.5, max_jump: 95.0 }).size == 2
+  expect spectrogram.tracks(TrackRules { min_amplitude: 0.5, max_jump: 105.0 }).size == 1
+}
+
+test "a track outlasts a gap of max_gap frames, and no more" {
+  spectrogram = spectrogram_of([
+    Glide { from: 100.0, to: 100.0, end: 0.4 },
+    Glide { from: 100.0, to: 100.0, start: 0.5 },
+  ])
+  expect spectrogram.tracks(TrackRules { ..usual, max_gap: 3 }).size == 2
+  expect spectrogram.tracks(TrackRules { ..usual, max_gap: each(4, Int.max_value()) }).size == 1
+}
+
+test "a track that has gone quiet doesn't capture a tone that glides past it" {
+  spectrogram =
+    spectrogram_of([Glide { from: 100.0, to: 300.0 }, Glide { from: 250.0, to: 250.0, end: 0.2 }])
+  tracks = spectrogram.tracks(TrackRules { ..usual, max_gap: 50 })
+  expect tracks.map(track => track.peaks.size) == [50, 11]
+}
+
+test "tracks with too few peaks are left out" {
+  spectrogram = spectrogram_of([Glide { from: 100.0, to: 100.0, start: 0.4, end: 0.5 }])
+  expect spectrogram.tracks(TrackRules { ..usual, min_peaks: 6 }).size == 1
+  expect spectrogram.tracks(TrackRules { ..usual, min_peaks: 7 }).is_empty()
+}
+
+test "a muted tone has no track" {
+  var spectrogram =
+    spectrogram_of([Glide { from: 100.0, to: 100.0 }, Glide { from: 300.0, to: 300.0 }])
+  spectrogram.mute(Region { high: 200.0 })
+  expect spectrogram.tracks(usual).map(track => track.first().bin) == [24]
+}
+
+test "silence and an empty signal have no tracks" {
+  spectrogram = Plan(800.0, each(1, 2, 64), 1, :hamming).analyze(List.filled(each(0, 10), 0.0))
+  expect spectrogram.tracks(TrackRules { min_amplitude: 0.0, max_jump: F64.infinity() }).is_empty()
+}
+
+test "rules that mean nothing are refused" {
+  spectrogram = spectrogram_of([])
+  bad = each(-1.0, F64.nan())
+  expect spectrogram.tracks(TrackRules { ..usual, min_amplitude: bad }) fails :bad_min_amplitude
+  expect spectrogram.tracks(TrackRules { ..usual, max_jump: bad }) fails :bad_max_jump
+  expect spectrogram.tracks(TrackRules { ..usual, max_gap: -1 }) fails :bad_max_gap
+}
+
+type Few = Int where 0 <= it <= 5
+
+test "in noise, each peak is in exactly one track, and every step is allowed" (
+  length: u8,
+  seed: u8,
+  max_jump: Few,
+  max_gap: Few,
+) {
+  spectrogram = Plan(32.0, 32, 8).analyze(noise(length, seed))
+  tracks = spectrogram.tracks(TrackRules { min_amplitude: 0.2, max_jump: F64(max_jump), max_gap })
+
+  var peaks = List<Peak>()
+  for frame in 0..spectrogram.frames.size {
+    if 0.0 <= spectrogram.time(frame) < F64(length) / 32.0 {
+      peaks.append(spectrogram.peaks(frame, 0.2))
+    }
+  }
+
+  expect tracks.flat_map(track => track.peaks).sorted_by(peak => (peak.frame, peak.bin)) == peaks
+  expect tracks.map(track => (track.first().frame, track.first().bin)).is_sorted()
+  for track in tracks {
+    for at in 1..track.peaks.size {
+      (before, after) = (track.peaks[at - 1], track.peaks[at])
+      expect after.frequency.is_near(before.frequency, F64(max_jump))
+      expect before.time < after.time <= before.time + F64(max_gap + 1) / 4.0
+    }
+  }
+}
