@@ -1,7 +1,7 @@
 // Laws that span several calls. This file is only here for its proofs.
 
 import ./src/framing { Framing }
-import ./src/window { keeps_offset, min_weight }
+import ./src/window { keeps_offset }
 import ./stft { Plan }
 
 pub fn round_trip(plan: Plan, signal: [F64]) -> List<F64> {
@@ -16,13 +16,13 @@ pub proof fn no_sample_is_lost(framing: Framing, weights: [F64], length: Size, s
   require every offset in 0..framing.hop { keeps_offset(weights, framing.hop, offset) }
 
   claim any frame in 0..framing.frame_count(length) {
-    weights.get(sample - framing.start(frame)) is some(weight) and weight.abs() >= min_weight
+    weights.get(sample - framing.start(frame)) is some(weight) and weight.abs() >= 1e-5
   }
 
   spec distance = sample + framing.leading_frames() * framing.hop + framing.size / 2
   prove keeps_offset(weights, framing.hop, distance % framing.hop)
   prove every at in 0..weights.size {
-    if at % framing.hop == distance % framing.hop and weights[at].abs() >= min_weight {
+    if at % framing.hop == distance % framing.hop and weights[at].abs() >= 1e-5 {
       any frame in 0..framing.frame_count(length) { sample - framing.start(frame) == at }
     }
   } by {

@@ -33,7 +33,7 @@ PlanError is Shown {
       :bad_hop => "the hop must be at least 1"
       :wrong_weight_count => "a custom window needs one weight for each sample of a frame"
       :bad_weight(at) => "the window's weight {at} isn't finite"
-      :not_a_taper => "the window's weights must add up to more than 0"
+      :not_a_taper => "the window's weights add up to nearly 0, or less"
       :unrecoverable(at) =>
         "sample {at} from the start of each frame would be lost, so use a shorter hop"
     }
