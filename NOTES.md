@@ -1,9 +1,26 @@
 # Notes
 
+## Open questions
+- **How faint is unrecoverable?** The spec gives no number. A sample counts as lost if no frame weights it by at least 0.00001, since rebuilding it would magnify rounding more than 100,000 times.
+- **Should a mute be silent right up to its edges?** It can't be without also cutting into the signal around it. Here it zeroes the cells that it touches, so each edge fades over one frame, and a mute much shorter than a frame only weakens the sound.
+- **Should tones that cross keep their own tracks?** Here a track takes the nearest frequency, with no regard to its slope, so two that cross may swap, or one may end and start again.
+- **May a track jump farther after a gap?** Here it may not: `max_jump` limits each step, however many frames it spans.
+
 ## Rules that must always hold
 1. A window and hop that would lose any sample of my signal are refused.
 2. If I edit nothing, I get my signal back: exactly as long, and equal within rounding.
-3. Muting silences the region that I named, and leaves the rest of the transform alone.
+3. Muting zeroes the cells in the region that I named, and leaves the rest of the transform alone.
 4. Each peak joins at most one track.
 5. No track jumps farther than I allow, and none runs backward in time.
 6. A steady tone is reported at its own frequency and strength, even if it falls between two bins.
+
+## Other rules
+- A sample that's NaN, or beyond 1e250 either way, is refused by its index, so that no sum overflows.
+- Custom weights are scaled so that the largest is 1 or -1. They must be finite, and then add up to at least 0.00001, since amplitudes are measured against their sum.
+- Frames are centered on multiples of the hop. Every frame that touches the signal is kept, so the first few can have negative times. An empty signal has no frames.
+- To a mute or a mask, a frame that's centered outside the signal lies at the nearest sample. Tracks leave such frames out.
+- A region that's backward or has a NaN is refused. One that lies outside the signal mutes nothing.
+- The first and last bins are never peaks, so a constant offset has no track.
+- Tracks that were heard in the frame before choose their peaks ahead of those in a gap. A tie goes to the lower frequency.
+- Tracks come in the order that they start, and from low to high if they start together. A track of one peak has a lifetime of 0.
+- A negative `min_amplitude`, `max_jump` or `max_gap` is refused by `tracks`.
