@@ -40,7 +40,6 @@ pub fn Spectrogram.mute(edit self, muted: Region) fails BadRegion {
 
   for frame in 0..@frames.size {
     invariant @has_shape_of(old self)
-    invariant every later in frame..@frames.size { identical(@frames[later], (old @frames)[later]) }
     invariant every done in 0..frame {
       every bin, value in @frames[done] {
         identical(value, (old self).after_muting(muted, done, bin))

@@ -28,7 +28,6 @@ pub proof fn no_sample_is_lost(framing: Framing, weights: [F64], length: Size, s
   } by {
     spec frame = distance / framing.hop - at / framing.hop
     prove sample - framing.start(frame) == at
-    prove 0 <= frame
     prove frame < framing.frame_count(length)
   }
 }

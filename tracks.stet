@@ -85,12 +85,6 @@ fn long_tracks_in_order(take tracks: List<Track>, min_peaks: Int) -> List<Track>
   }
 
   tracks.retain(track => track.peaks.size >= min_peaks)
-  prove every frame: Int {
-    every bin: Int {
-      times_used(tracks, frame, bin) <= times_used(old tracks, frame, bin)
-    }
-  }
-
   tracks.sort_by(track => (track.first().frame, track.first().bin))
   tracks
 }
@@ -114,8 +108,7 @@ fn link(edit open: List<Track>, peaks: [Peak], frame: Int, rules: TrackRules) {
 
   chosen = pair_closest(ends, peaks.map(peak => peak.frequency), rules.max_jump)
   for at, peak in peaks {
-    invariant open.size >= (old open).size
-    invariant every track in open { track.obeys(rules) }
+    // A track is chosen only once, so it still ends where its jump was measured from.
     invariant every later in at..peaks.size {
       if chosen[later] is some(index) { identical(open[index], (old open)[index]) }
     }

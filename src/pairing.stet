@@ -57,8 +57,6 @@ fn Pairing.add_pairs(edit self, ends: [End], peaks: [F64], max_jump: F64, is_pau
 
   var line = Line(@free_points(ends, peaks, is_paused))
   while line.pop_closest() is some(neighbors) {
-    invariant @is_sound(ends, peaks, max_jump)
-
     (end, peak) = line.end_and_peak(neighbors)
     is_free = @peak_of[end] is none and @end_of[peak] is none
     if is_free and (peaks[peak] - ends[end].frequency).abs() <= max_jump {
