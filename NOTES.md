@@ -1,10 +1,7 @@
 # Notes
 
 ## Open questions
-- **How faint is unrecoverable?** The spec gives no number. A sample counts as lost if no frame weights it by at least 0.00001, since rebuilding it would magnify rounding more than 100,000 times.
-- **Should a mute be silent right up to its edges?** It can't be without also cutting into the signal around it. Here it zeroes the cells that it touches, so each edge fades over one frame, and a mute much shorter than a frame only weakens the sound.
-- **Should tones that cross keep their own tracks?** Here a track takes the nearest frequency, with no regard to its slope, so two that cross may swap, or one may end and start again.
-- **May a track jump farther after a gap?** Here it may not: `max_jump` limits each step, however many frames it spans.
+None.
 
 ## Rules that must always hold
 1. A window and hop that would lose any sample of my signal are refused.
@@ -16,11 +13,14 @@
 
 ## Other rules
 - A sample that's NaN, or beyond 1e250 either way, is refused by its index, so that no sum overflows.
+- A sample counts as lost if no frame weights it by at least 0.00001.
 - Custom weights are scaled so that the largest is 1 or -1. They must be finite, and then add up to at least 0.00001, since amplitudes are measured against their sum.
 - Frames are centered on multiples of the hop. Every frame that touches the signal is kept, so the first few can have negative times. An empty signal has no frames.
 - To a mute or a mask, a frame that's centered outside the signal lies at the nearest sample. Tracks leave such frames out.
 - A region that's backward or has a NaN is refused. One that lies outside the signal mutes nothing.
 - The first and last bins are never peaks, so a constant offset has no track.
+- A track takes the nearest frequency, with no regard to its slope, so two that cross may swap, or one may end and start again.
+- A gap allows no larger jump: `max_jump` limits each step, however many frames it spans.
 - Tracks that were heard in the frame before choose their peaks ahead of those in a gap. A tie goes to the lower frequency.
 - Tracks come in the order that they start, and from low to high if they start together. A track of one peak has a lifetime of 0.
 - A negative `min_amplitude`, `max_jump` or `max_gap` is refused by `tracks`.
