@@ -1,5 +1,5 @@
 import math { tau }
-import ./src/models { noise, tone }
+import ./src/models { noise, sensor, tone }
 
 // Bins are 1 Hz apart, and this frame lies wholly on a signal of 256 samples.
 const whole_frame = 3
@@ -77,4 +77,17 @@ test "under any window, a peak is finite and within half a bin of its own" (
       expect peak.frequency.is_near(F64(peak.bin), 0.5) and peak.amplitude.is_finite()
     }
   }
+}
+
+test "an offset doesn't move a tone that lies exactly on a bin" {
+  signal = sensor(each(2048.0, 9.81, 0.0), [1000.0])[..512]
+  peaks = Plan(8000.0, 512, 128, :rectangular).analyze(signal).peaks(3, 0.05)
+  expect peaks.size == 1
+  expect peaks[0].frequency.is_near(1000.0, 1e-9)
+}
+
+test "a click is equally strong in every bin, so it has no peaks" {
+  var signal = List.filled(256, each(9.81, 0.0))
+  signal[100] += 50.0
+  expect plan_with(:hann).analyze(signal).peaks(whole_frame, 0.05).size == 0
 }

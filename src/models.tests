@@ -3,6 +3,7 @@
 import math { tau }
 import random
 import ./complex { Complex }
+import ./window { Window }
 
 // Returns samples that are spread evenly from -1 to 1.
 pub fn noise(length: Size, seed: Int) -> List<F64> {
@@ -32,4 +33,23 @@ pub fn tone(length: Size, sample_rate: F64, frequency: F64, amplitude: F64 = 1.0
 
 pub fn signals_agree(a: [F64], b: [F64], tolerance: F64) -> Bool {
   a.size == b.size and every n in 0..a.size { a[n].is_near(b[n], tolerance) }
+}
+
+// The windows that keep a constant within the lowest four bins.
+pub const cosine_windows: List<Window> = [
+  :rectangular,
+  :hamming,
+  :hann,
+  :blackman,
+  :blackman_harris,
+]
+
+// One second from a sensor that rests at `offset`, at 8,000 samples a second, with a sine at each
+// of the frequencies.
+pub fn sensor(offset: F64, frequencies: [F64], amplitude: F64 = 0.2) -> List<F64> {
+  List.filled_by(8000, n => {
+    var vibration = 0.0
+    for frequency in frequencies { vibration += (tau * frequency * F64(n) / 8000.0).sin() }
+    offset + amplitude * vibration
+  })
 }
