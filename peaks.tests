@@ -1,5 +1,5 @@
 import math { tau }
-import ./src/models { noise, sensor, tone }
+import ./src/models { cosine_windows, noise, sensor, tone }
 
 // Bins are 1 Hz apart, and this frame lies wholly on a signal of 256 samples.
 const whole_frame = 3
@@ -90,4 +90,60 @@ test "a click is equally strong in every bin, so it has no peaks" {
   var signal = List.filled(256, each(9.81, 0.0))
   signal[100] += 50.0
   expect plan_with(:hann).analyze(signal).peaks(whole_frame, 0.05).size == 0
+}
+
+type FrameSize = Int where 14 <= it <= 48
+type Length = Int where 1 <= it <= 100
+type Hundredths = Int where -300_000 <= it <= 300_000
+type Bin = Int where 0 <= it <= 24
+
+// A click has bins that tie, and so has a tone that's on a bin or halfway between two.
+type Sound = hiss(u8) | half_bins(u8) | click(u8)
+
+fn Sound.samples(self, length: Size, size: Size) -> List<F64> {
+  match self {
+    :hiss(seed) => noise(length, seed)
+    :half_bins(count) => tone(length, F64(size), F64(count % size) / 2.0)
+    :click(at) => List.filled_by(length, n => if n == at % length { 10.0 } else { 0.0 })
+  }
+}
+
+type Change = mute_band(Bin, Bin) | fade_below(Bin)
+
+fn Change.apply(self, edit spectrogram: Spectrogram) {
+  match self {
+    :mute_band(a, b) => spectrogram.mute(Region { low: F64(min(a, b)), high: F64(max(a, b)) })
+    :fade_below(bin) => spectrogram.apply_mask(cell => if cell.bin < bin { 0.1 } else { 1.0 })
+  }
+}
+
+test "adding a constant leaves every peak from bin 5 up as it was" (
+  size: FrameSize,
+  length: Length,
+  sound: Sound,
+  offset: Hundredths,
+  change: Change?,
+) {
+  signal = sound.samples(length, size)
+  for window in cosine_windows {
+    plan = Plan(F64(size), size, size / 4, window)
+    var plain = plan.analyze(signal)
+    var raised = plan.analyze(signal.map(sample => sample + F64(offset) / 100.0))
+    if change is some(made) {
+      made.apply(edit plain)
+      made.apply(edit raised)
+    }
+
+    for frame in 0..plain.frames.size {
+      if plan.framing.overlap(frame, length) != (0, size) { continue }
+
+      expected = plain.peaks(frame, 0.00123).filter(peak => peak.bin >= 5)
+      found = raised.peaks(frame, 0.00123).filter(peak => peak.bin >= 5)
+      expect found.map(peak => peak.bin) == expected.map(peak => peak.bin)
+      for at, peak in found {
+        expect peak.frequency.is_near(expected[at].frequency, 1e-6)
+        expect peak.amplitude.is_near(expected[at].amplitude, 1e-9)
+      }
+    }
+  }
 }
