@@ -114,6 +114,7 @@ fn Spectrogram.time_in_signal(self, position: F64) -> F64 {
 pub spec fn Spectrogram.has_shape_of(self, other: Spectrogram) -> Bool {
   identical(@plan, other.plan)
     and @signal_length == other.signal_length
+    and identical(@baselines, other.baselines)
     and @frames.size == other.frames.size
     and every frame, bins in @frames { bins.size == other.frames[frame].size }
 }

@@ -6,15 +6,37 @@ part of stft
 // bins. `amplitude` is in the signal's units, so a sine that swings from -3 to 3 has amplitude 3.
 pub data Peak { frame: Int, bin: Int, time: F64, frequency: F64, amplitude: F64 }
 
+// What a frame's constant offset does to its bins. It's measured before any edit, since muting bin
+// 0 doesn't undo it.
+data Baseline {
+  rounding: F64,  // The most that its rounding adds to any bin.
+}
+
+fn Baseline.new(bins: [Complex]) -> Baseline {
+  Baseline { rounding: rounding_share * bins[0].magnitude() }
+}
+
+// The transform spreads up to about 1e-15 of bin 0 over the other bins. This leaves a margin.
+const rounding_share = 1e-14
+
+// Bins this close are a tie. It's wide enough that only a huge offset's rounding is wider, so
+// the same bins tie with an offset as without.
+const tie_share = 1e-9
+
+fn Baseline.is_stronger(self, magnitude: F64, other: F64) -> Bool {
+  magnitude - other > max(tie_share * magnitude, @rounding)
+}
+
 // Returns a frame's peaks of at least `min_amplitude`, from low to high. A peak is a bin that's
 // stronger than the one below and no weaker than the one above, so the first and last bins never
-// are.
+// are. Bins that differ only by rounding count as equal.
 pub fn Spectrogram.peaks(self, frame: Int, min_amplitude: F64) -> List<Peak> {
   require 0 <= frame < @frames.size, not min_amplitude.is_nan()
 
   claim every peak in result { peak.frame == frame and peak.amplitude >= min_amplitude }
   claim every bin: Int { result.count(peak => peak.bin == bin) <= 1 }
 
+  baseline = @baselines[frame]
   magnitudes = @frames[frame].map(value => value.magnitude())
   var peaks = List<Peak>()
   for bin in 1..magnitudes.size - 1 {
@@ -23,9 +45,9 @@ pub fn Spectrogram.peaks(self, frame: Int, min_amplitude: F64) -> List<Peak> {
     }
 
     (below, middle, above) = (magnitudes[bin - 1], magnitudes[bin], magnitudes[bin + 1])
-    if middle <= below or middle < above { continue }
+    if not baseline.is_stronger(middle, below) or baseline.is_stronger(above, middle) { continue }
 
-    Refined { offset, amplitude } = @plan.refiner.refine(below, middle, above)
+    Refined { offset, amplitude } = @plan.refiner.refine(below, middle, min(above, middle))
     if amplitude >= min_amplitude {
       frequency = (F64(bin) + offset) * @plan.bin_width()
       peaks.push(Peak { frame, bin, time: @time(frame), frequency, amplitude })

@@ -92,6 +92,22 @@ test "a click is equally strong in every bin, so it has no peaks" {
   expect plan_with(:hann).analyze(signal).peaks(whole_frame, 0.05).size == 0
 }
 
+test "a faint click on a large offset has no peaks either" {
+  var signal = List.filled(91, 1657.46)
+  signal[12] += 10.0
+  spectrogram = Plan(46.0, 46, 11, each(cosine_windows)).analyze(signal)
+  expect spectrogram.peaks(5, 0.0).size == 0
+}
+
+test "an offset doesn't change the bin of a tone that's halfway between two" {
+  plan = Plan(48.0, 48, 12, each(cosine_windows))
+  signal = tone(60, 48.0, 12.5)
+  frame = each(3, 4)
+  raised = plan.analyze(signal.map(sample => sample - 35.67)).peaks(frame, 0.5)
+  expect raised.map(peak => peak.bin)
+    == plan.analyze(signal).peaks(frame, 0.5).map(peak => peak.bin)
+}
+
 type FrameSize = Int where 14 <= it <= 48
 type Length = Int where 1 <= it <= 100
 type Hundredths = Int where -300_000 <= it <= 300_000

@@ -104,6 +104,7 @@ pub type Spectrogram {
   plan: Plan,
   pub readonly signal_length: Size,
   pub readonly frames: List<List<Complex>>,
+  baselines: List<Baseline>,
 }
 
 // Transforms a signal of any length. Frames that hang over its ends see silence there.
@@ -115,7 +116,7 @@ pub fn Plan.analyze(self, signal: [F64]) -> Spectrogram fails BadSample {
     fail BadSample { index }
   }
 
-  var frames = List<List<Complex>>()
+  var frames = List<List<Complex>>(), baselines = List<Baseline>()
   var tapered = List.filled(@framing.size, 0.0), scratch = @fft.scratch()
   for frame in 0..@framing.frame_count(signal.size) {
     start = @framing.start(frame)
@@ -125,10 +126,11 @@ pub fn Plan.analyze(self, signal: [F64]) -> Spectrogram fails BadSample {
 
     var bins = List.filled(@bin_count(), Complex {})
     @fft.forward(tapered, edit bins, edit scratch)
+    baselines.push(Baseline(bins))
     frames.push(bins)
   }
 
-  Spectrogram { plan: self, signal_length: signal.size, frames }
+  Spectrogram { plan: self, signal_length: signal.size, frames, baselines }
 }
 
 pub fn Plan.bin_count(self) -> Size { @framing.size / 2 + 1 }

@@ -17,6 +17,10 @@ pub data Refined { offset: F64, amplitude: F64 }
 
 const steps = 48
 
+// A bin counts as empty if it has less than this share of another's magnitude. That's far above a
+// float's precision, since a faint tone's bins also carry the rounding of a large offset.
+const empty_share = 1e-6
+
 pub fn Refiner.new(weights: [F64]) -> Refiner {
   // The offsets crowd toward 0 and 0.5. There a neighboring bin can fall in one of the window's
   // nulls, which bends the estimate sharply.
@@ -34,7 +38,7 @@ pub fn Refiner.new(weights: [F64]) -> Refiner {
 
 // Takes the magnitudes of three bins, of which the middle one is the largest.
 pub fn Refiner.refine(self, below: F64, middle: F64, above: F64) -> Refined {
-  estimate = parabola_top(below, middle, above)
+  estimate = first_estimate(below, middle, above)
   at = @known[1..steps].partition_point(tone => tone.estimate <= estimate.abs())
   (left, right) = (@known[at], @known[at + 1])
   share = (estimate.abs() - left.estimate) / (right.estimate - left.estimate)
@@ -42,6 +46,15 @@ pub fn Refiner.refine(self, below: F64, middle: F64, above: F64) -> Refined {
     offset: (left.offset + share * (right.offset - left.offset)).copysign(estimate),
     amplitude: middle / (left.gain + share * (right.gain - left.gain)),
   }
+}
+
+// A neighbor in one of the window's nulls holds only rounding, which a fourth root would magnify
+// from 1e-12 to 0.001. So it's taken as 0.
+fn first_estimate(below: F64, middle: F64, above: F64) -> F64 {
+  if max(below, above) < empty_share * middle { return 0.0 }
+  if below < empty_share * above { return parabola_top(0.0, middle, above) }
+  if above < empty_share * below { return parabola_top(below, middle, 0.0) }
+  parabola_top(below, middle, above)
 }
 
 // Returns none for a custom window that doesn't give a tone one clear peak.
