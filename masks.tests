@@ -1,4 +1,4 @@
-import ./src/models { noise, signals_agree, tone }
+import ./src/models { noise, sensor, signals_agree, tone }
 
 // Frames are 20 ms apart and 80 ms long, and bins are 12.5 Hz apart.
 fn analyze_at_800(signal: [F64]) -> Spectrogram { Plan(800.0, 64, 16).analyze(signal) }
@@ -100,4 +100,20 @@ test "a mask with a bad gain changes nothing" {
   }) fails BadGain { frame: 3, bin: 5 }
 
   expect spectrogram.frames == original.frames
+}
+
+test "a rebuilt signal keeps its offset until everything is muted" {
+  signal = sensor(9.81, [100.0])
+  var spectrogram = Plan(8000.0, 512, 128).analyze(signal)
+  expect signals_agree(spectrogram.rebuild(), signal, 1e-12)
+  spectrogram.mute(Region {})
+  expect spectrogram.rebuild() == List.filled(8000, 0.0)
+}
+
+test "a mute keeps or removes an offset right up to the signal's ends" {
+  (muted, left) = each((Region { low: 50.0 }, 9.81), (Region { high: 20.0 }, 0.0))
+  length = each(1, 40, 200)
+  var spectrogram = analyze_at_800(List.filled(length, 9.81))
+  spectrogram.mute(muted)
+  expect signals_agree(spectrogram.rebuild(), List.filled(length, left), 1e-12)
 }

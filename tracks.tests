@@ -1,5 +1,5 @@
 import math { tau }
-import ./src/models { noise }
+import ./src/models { cosine_windows, noise, sensor }
 
 // A tone that sounds from `start` to `end` seconds, and moves evenly between two frequencies.
 data Glide { from: F64, to: F64, start: F64 = 0.0, end: F64 = 1.0, amplitude: F64 = 1.0 }
@@ -121,4 +121,50 @@ test "in noise, each peak is in exactly one track, and every step is allowed" (
       expect before.time < after.time <= before.time + F64(max_gap + 1) / 4.0
     }
   }
+}
+
+fn analyze_sensor(signal: [F64], window: Window = :hann) -> Spectrogram {
+  Plan(8000.0, 512, 128, window).analyze(signal)
+}
+
+const sensor_rules = TrackRules { min_amplitude: 0.05, max_jump: 20.0 }
+
+fn expect_one_steady_track(tracks: [Track], frequency: F64, amplitude: F64) {
+  expect tracks.map(track => track.peaks.size) == [63]
+  expect (tracks[0].first().time, tracks[0].last().time) == (0.0, 0.992)
+  expect tracks[0].strongest().frequency.is_near(frequency, 0.05)
+  expect tracks[0].strongest().amplitude.is_near(amplitude, 0.005 * amplitude)
+}
+
+test "a vibration on top of gravity has one track" {
+  spectrogram = analyze_sensor(sensor(each(0.0, 9.81, -9.81), [100.0]))
+  expect_one_steady_track(spectrogram.tracks(sensor_rules), 100.0, 0.2)
+}
+
+test "a tone around a converter's midpoint has one track" {
+  spectrogram = analyze_sensor(sensor(2048.0, [440.0], 10.0))
+  tracks = spectrogram.tracks(TrackRules { ..sensor_rules, min_amplitude: 2.0 })
+  expect_one_steady_track(tracks, 440.0, 10.0)
+}
+
+test "a sensor at rest has no tracks" {
+  expect analyze_sensor(sensor(9.81, []), each(cosine_windows)).tracks(sensor_rules).size == 0
+}
+
+test "a signal that's shorter than a frame has one track, with or without an offset" {
+  tracks = analyze_sensor(sensor(each(0.0, 9.81), [500.0])[..400]).tracks(sensor_rules)
+  expect tracks.map(track => track.peaks.size) == [4]
+  expect (tracks[0].first().time, tracks[0].last().time) == (0.0, 0.048)
+}
+
+test "muting one of two tones on an offset leaves the other's track" {
+  var spectrogram = analyze_sensor(sensor(9.81, [100.0, 1000.0]))
+  spectrogram.mute(Region { low: 50.0, high: 150.0 })
+  expect_one_steady_track(spectrogram.tracks(sensor_rules), 1000.0, 0.2)
+}
+
+test "muting an offset leaves the tone's track" {
+  var spectrogram = analyze_sensor(sensor(9.81, [100.0]))
+  spectrogram.mute(Region { low: 0.0, high: 20.0 })
+  expect_one_steady_track(spectrogram.tracks(sensor_rules), 100.0, 0.2)
 }
