@@ -151,8 +151,6 @@ test "adding a constant leaves every peak from bin 5 up as it was" (
     }
 
     for frame in 0..plain.frames.size {
-      if plan.framing.overlap(frame, length) != (0, size) { continue }
-
       expected = plain.peaks(frame, 0.00123).filter(peak => peak.bin >= 5)
       found = raised.peaks(frame, 0.00123).filter(peak => peak.bin >= 5)
       expect found.map(peak => peak.bin) == expected.map(peak => peak.bin)
