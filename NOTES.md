@@ -5,11 +5,12 @@ None.
 
 ## Rules that must always hold
 1. A window and hop that would lose any sample of my signal are refused.
-2. If I edit nothing, I get my signal back: exactly as long, and equal within rounding.
+2. If I edit nothing, I get my signal back with its offset: exactly as long, and equal within rounding.
 3. Muting zeroes the cells in the region that I named, and leaves the rest of the transform alone.
 4. Each peak joins at most one track.
 5. No track jumps farther than I allow, and none runs backward in time.
 6. A steady tone is reported at its own frequency and strength, even if it falls between two bins.
+7. A constant offset has no track of its own, and leaves my peaks from five bins above 0 Hz as they were, within rounding. That holds in every frame, at any length and after a mute, under every named window but the sine.
 
 ## Other rules
 - A sample that's NaN, or beyond 1e250 either way, is refused by its index, so that no sum overflows.
@@ -18,8 +19,8 @@ None.
 - Frames are centered on multiples of the hop. Every frame that touches the signal is kept, so the first few can have negative times. An empty signal has no frames.
 - To a mute or a mask, a frame that's centered outside the signal lies at the nearest sample. Tracks leave such frames out.
 - A region that's backward or has a NaN is refused. One that lies outside the signal mutes nothing.
-- The first and last bins are never peaks, so a constant offset has no track.
-- In finding peaks, two bins count as equal if they differ by no more than one part in a billion, or 1e-14 of the frame's unedited bin 0. So a lone click has no peaks, and nor has the rounding of an offset.
+- The first and last bins are never peaks.
+- In finding peaks, two bins count as equal if they differ by no more than one part in ten million, or 1e-14 of the frame's unedited bin 0. So a lone click has no peaks, and nor has the rounding of an offset.
 - A track takes the nearest frequency, with no regard to its slope, so two that cross may swap, or one may end and start again.
 - A gap allows no larger jump: `max_jump` limits each step, however many frames it spans.
 - Tracks that were heard in the frame before choose their peaks ahead of those in a gap. A tie goes to the lower frequency.

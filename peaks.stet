@@ -21,7 +21,7 @@ const rounding_share = 1e-14
 
 // Bins this close are a tie. It's wide enough that only a huge offset's rounding is wider, so
 // the same bins tie with an offset as without.
-const tie_share = 1e-9
+const tie_share = 1e-7
 
 fn Baseline.is_stronger(self, magnitude: F64, other: F64) -> Bool {
   magnitude - other > max(tie_share * magnitude, @rounding)

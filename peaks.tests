@@ -133,6 +133,35 @@ fn Change.apply(self, edit spectrogram: Spectrogram) {
   }
 }
 
+fn expect_same_peaks(size: Size, length: Size, sound: Sound, offset: F64, change: Change? = none) {
+  signal = sound.samples(length, size)
+  rounding = 1e-15 * F64(size) * (offset.abs() + 10.0)
+  for window in cosine_windows {
+    plan = Plan(F64(size), size, size / 4, window)
+    var plain = plan.analyze(signal)
+    var raised = plan.analyze(signal.map(sample => sample + offset))
+    if change is some(made) {
+      made.apply(edit plain)
+      made.apply(edit raised)
+    }
+
+    // Under the rectangle, the refiner's table stretches small estimates about 40 times.
+    stretch = if window is :rectangular { 50.0 } else { 1.0 }
+    for frame in 0..plain.frames.size {
+      expected = plain.peaks(frame, 0.00123).filter(peak => peak.bin >= 5)
+      found = raised.peaks(frame, 0.00123).filter(peak => peak.bin >= 5)
+      expect found.map(peak => peak.bin) == expected.map(peak => peak.bin)
+      for at, peak in found {
+        // The flatter a peak is, the farther the same rounding moves its top.
+        around = plain.frames[frame][peak.bin - 1..peak.bin + 2].map(value => value.magnitude())
+        shift = 1e-6 + stretch * rounding / (2.0 * around[1] - around[0] - around[2])
+        expect peak.frequency.is_near(expected[at].frequency, shift)
+        expect peak.amplitude.is_near(expected[at].amplitude, shift * peak.amplitude)
+      }
+    }
+  }
+}
+
 test "adding a constant leaves every peak from bin 5 up as it was" (
   size: FrameSize,
   length: Length,
@@ -140,24 +169,13 @@ test "adding a constant leaves every peak from bin 5 up as it was" (
   offset: Hundredths,
   change: Change?,
 ) {
-  signal = sound.samples(length, size)
-  for window in cosine_windows {
-    plan = Plan(F64(size), size, size / 4, window)
-    var plain = plan.analyze(signal)
-    var raised = plan.analyze(signal.map(sample => sample + F64(offset) / 100.0))
-    if change is some(made) {
-      made.apply(edit plain)
-      made.apply(edit raised)
-    }
+  expect_same_peaks(size, length, sound, F64(offset) / 100.0, change)
+}
 
-    for frame in 0..plain.frames.size {
-      expected = plain.peaks(frame, 0.00123).filter(peak => peak.bin >= 5)
-      found = raised.peaks(frame, 0.00123).filter(peak => peak.bin >= 5)
-      expect found.map(peak => peak.bin) == expected.map(peak => peak.bin)
-      for at, peak in found {
-        expect peak.frequency.is_near(expected[at].frequency, 1e-6)
-        expect peak.amplitude.is_near(expected[at].amplitude, 1e-9)
-      }
-    }
-  }
+test "an offset doesn't tip bins that nearly tie, or are nearly empty" {
+  expect_same_peaks(17, 13, :click(0), 35.74)
+  expect_same_peaks(23, 20, :click(0), 1499.99)
+  expect_same_peaks(46, 86, :click(85), -1842.9)
+  expect_same_peaks(48, 86, :half_bins(34), -2587.95)
+  expect_same_peaks(46, 46, :half_bins(34), 2999.99, :fade_below(22))
 }

@@ -9,6 +9,7 @@ part masks, peaks, tracks
 import math
 import ./src/complex
 import ./src/framing { Framing }
+import ./src/level { resting_level }
 import ./src/real_fft { RealFft }
 import ./src/refiner { Refined, Refiner }
 import ./src/window as windows { first_lost_offset, inverse_weights_of, keeps_offset, weights_of }
@@ -107,7 +108,8 @@ pub type Spectrogram {
   baselines: List<Baseline>,
 }
 
-// Transforms a signal of any length. Frames that hang over its ends see silence there.
+// Transforms a signal of any length. Frames that hang over its ends see the level that it rests at
+// near that end. Silence would turn an offset into a step, which reaches every bin.
 pub fn Plan.analyze(self, signal: [F64]) -> Spectrogram fails BadSample {
   claim succeeds == signal.all(sample => sample.abs() <= max_sample)
   claim if succeeds { result.signal_length == signal.size }
@@ -116,13 +118,17 @@ pub fn Plan.analyze(self, signal: [F64]) -> Spectrogram fails BadSample {
     fail BadSample { index }
   }
 
+  level_before = resting_level(signal.first_items(@framing.size))
+  level_after = resting_level(signal.last_items(@framing.size))
+
   var frames = List<List<Complex>>(), baselines = List<Baseline>()
   var tapered = List.filled(@framing.size, 0.0), scratch = @fft.scratch()
   for frame in 0..@framing.frame_count(signal.size) {
     start = @framing.start(frame)
     (first, end) = @framing.overlap(frame, signal.size)
-    tapered.fill(0.0)
+    for at in 0..first { tapered[at] = level_before * @weights[at] }
     for at in first..end { tapered[at] = signal[start + at] * @weights[at] }
+    for at in end..@framing.size { tapered[at] = level_after * @weights[at] }
 
     var bins = List.filled(@bin_count(), Complex {})
     @fft.forward(tapered, edit bins, edit scratch)

@@ -32,13 +32,17 @@ test "numbers that mean nothing are refused" {
 
 test "each frame is the transform of the tapered samples around its time" {
   size = each(8, 9, 14)
-  signal = noise(20, 1)
+  signal = noise(each(5, 20), 1)
+  padded = List.filled(size, resting_level(signal.first_items(size)))
+    + signal
+    + List.filled(size, resting_level(signal.last_items(size)))
+
   spectrogram = Plan(1.0, size, 3).analyze(signal)
   for frame, bins in spectrogram.frames {
     center = spectrogram.time(frame).to_int() else panic("a time is finite")
     tapered = List.filled_by(size, n => {
       hann = 0.5 - 0.5 * (tau * F64(n) / F64(size)).cos()
-      Complex { re: hann * (signal.get(center - size / 2 + n) else 0.0) }
+      Complex { re: hann * padded[size + center - size / 2 + n] }
     })
 
     expect bins.size == size / 2 + 1

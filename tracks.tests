@@ -148,7 +148,8 @@ test "a tone around a converter's midpoint has one track" {
 }
 
 test "a sensor at rest has no tracks" {
-  expect analyze_sensor(sensor(9.81, []), each(cosine_windows)).tracks(sensor_rules).size == 0
+  spectrogram = analyze_sensor(sensor(9.81, []), each(cosine_windows))
+  expect spectrogram.tracks(TrackRules { ..sensor_rules, min_amplitude: each(0.05, 0.0) }).size == 0
 }
 
 test "a signal that's shorter than a frame has one track, with or without an offset" {
@@ -167,4 +168,10 @@ test "muting an offset leaves the tone's track" {
   var spectrogram = analyze_sensor(sensor(9.81, [100.0]))
   spectrogram.mute(Region { low: 0.0, high: 20.0 })
   expect_one_steady_track(spectrogram.tracks(sensor_rules), 100.0, 0.2)
+}
+
+test "a tone keeps its one track on an offset that drifts by ten times its amplitude" {
+  var signal = sensor(9.81, [100.0])
+  for n, edit sample in signal { sample += 2.0 * F64(n) / 8000.0 }
+  expect_one_steady_track(analyze_sensor(signal).tracks(sensor_rules), 100.0, 0.2)
 }
