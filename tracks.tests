@@ -175,3 +175,17 @@ test "a tone keeps its one track on an offset that drifts by ten times its ampli
   for n, edit sample in signal { sample += 2.0 * F64(n) / 8000.0 }
   expect_one_steady_track(analyze_sensor(signal).tracks(sensor_rules), 100.0, 0.2)
 }
+
+test "muting only some of an offset's bins leaves just the tone's track" {
+  (window, high) = each((Window.blackman, 20.0), (Window.blackman_harris, 20.0), (Window.hann, 5.0))
+  var spectrogram = analyze_sensor(sensor(9.81, [1000.0]), window)
+  spectrogram.mute(Region { high })
+  expect_one_steady_track(spectrogram.tracks(sensor_rules), 1000.0, 0.2)
+}
+
+test "muting an offset uncovers a tone right beside it" {
+  var spectrogram = analyze_sensor(sensor(9.81, [31.25]))
+  expect spectrogram.peaks(9, 0.05).is_empty()
+  spectrogram.mute(Region { high: 20.0 })
+  expect spectrogram.peaks(9, 0.05).map(peak => peak.bin) == [2]
+}
