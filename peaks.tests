@@ -179,3 +179,20 @@ test "an offset doesn't tip bins that nearly tie, or are nearly empty" {
   expect_same_peaks(48, 86, :half_bins(34), -2587.95)
   expect_same_peaks(46, 46, :half_bins(34), 2999.99, :fade_below(22))
 }
+
+test "a constant has no peaks in any bin, however it's edited" (
+  size: FrameSize,
+  length: Length,
+  offset: Hundredths,
+  changes: [Change?; 3],
+) {
+  signal = List.filled(length, F64(offset) / 100.0)
+  for window in cosine_windows {
+    var spectrogram = Plan(F64(size), size, size / 4, window).analyze(signal)
+    for change in changes {
+      if change is some(made) { made.apply(edit spectrogram) }
+    }
+
+    for frame in 0..spectrogram.frames.size { expect spectrogram.peaks(frame, 0.0).is_empty() }
+  }
+}
