@@ -9,11 +9,18 @@ pub data Peak { frame: Int, bin: Int, time: F64, frequency: F64, amplitude: F64 
 // What a frame's constant offset does to its bins. It's measured before any edit, since muting bin
 // 0 doesn't undo it.
 data Baseline {
-  rounding: F64,  // The most that its rounding adds to any bin.
+  rounding: F64,   // The most that its rounding adds to any bin.
+  last_bin: Size,  // Bins fall from 0 Hz to here, so only an edit could make one of them a peak.
 }
 
-fn Baseline.new(bins: [Complex]) -> Baseline {
-  Baseline { rounding: rounding_share * bins[0].magnitude() }
+fn Baseline.new(bins: [Complex], last_constant_bin: Size) -> Baseline {
+  var last_bin: Size = 0
+  for bin in 1..min(last_constant_bin + 1, bins.size) {
+    if bins[bin].magnitude() > bins[bin - 1].magnitude() { break }
+    last_bin = bin
+  }
+
+  Baseline { rounding: rounding_share * bins[0].magnitude(), last_bin }
 }
 
 // The transform spreads up to about 1e-15 of bin 0 over the other bins. This leaves a margin.
@@ -29,7 +36,7 @@ fn Baseline.is_stronger(self, magnitude: F64, other: F64) -> Bool {
 
 // Returns a frame's peaks of at least `min_amplitude`, from low to high. A peak is a bin that's
 // stronger than the one below and no weaker than the one above, so the first and last bins never
-// are. Bins that differ only by rounding count as equal.
+// are. Bins that differ only by rounding count as equal, and no edit makes a peak of an offset.
 pub fn Spectrogram.peaks(self, frame: Int, min_amplitude: F64) -> List<Peak> {
   require 0 <= frame < @frames.size, not min_amplitude.is_nan()
 
@@ -39,7 +46,7 @@ pub fn Spectrogram.peaks(self, frame: Int, min_amplitude: F64) -> List<Peak> {
   baseline = @baselines[frame]
   magnitudes = @frames[frame].map(value => value.magnitude())
   var peaks = List<Peak>()
-  for bin in 1..magnitudes.size - 1 {
+  for bin in baseline.last_bin + 1..magnitudes.size - 1 {
     invariant every other: Int {
       peaks.count(peak => peak.bin == other) <= if other < bin { 1 } else { 0 }
     }

@@ -196,3 +196,8 @@ test "a constant has no peaks in any bin, however it's edited" (
     for frame in 0..spectrogram.frames.size { expect spectrogram.peaks(frame, 0.0).is_empty() }
   }
 }
+
+test "a tone in a bin that an offset would fill is still a peak" {
+  spectrogram = plan_with(:blackman_harris).analyze(tone(256, 256.0, 3.0))
+  expect spectrogram.peaks(whole_frame, 0.5).map(peak => peak.bin) == [3]
+}

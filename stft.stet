@@ -47,6 +47,7 @@ pub type Plan {
   framing: Framing,
   weights: List<F64>,
   weight_sum: F64,
+  last_constant_bin: Size,
   inverse_weights: List<F64>,
   fft: RealFft,
   refiner: Refiner,
@@ -80,6 +81,7 @@ pub fn Plan.new(sample_rate: F64, size: Int, hop: Int, window: Window = :hann) -
     framing: Framing { size, hop },
     weights,
     weight_sum,
+    last_constant_bin: windows.last_constant_bin(window),
     inverse_weights,
     fft: RealFft(size),
     refiner: Refiner(weights),
@@ -132,7 +134,7 @@ pub fn Plan.analyze(self, signal: [F64]) -> Spectrogram fails BadSample {
 
     var bins = List.filled(@bin_count(), Complex {})
     @fft.forward(tapered, edit bins, edit scratch)
-    baselines.push(Baseline(bins))
+    baselines.push(Baseline(bins, @last_constant_bin))
     frames.push(bins)
   }
 
