@@ -57,6 +57,15 @@ Sizes and hops are in samples, times in seconds and frequencies in hertz. Amplit
 
 With a size of 1,024 and a hop of 256, analyzing, rebuilding or tracking a tone through ten minutes of 48 kHz sound each take about a second or less (bench/main.stet).
 
+## Signals with an offset
+You needn't subtract a sensor's resting level. Under the rectangular, Hamming, Hann, Blackman and Blackman-Harris windows, a constant has no track of its own, and adding one leaves the peaks five or more bins above 0 Hz as they were, within rounding. That holds in every frame, for a signal of any length, and after a mute or a mask. Rounding grows with the offset, and shows first in faint peaks that barely rise above their neighbors.
+
+- **Frames at the ends.** A frame that hangs over an end has the coefficients of the signal continued at a constant level. That's a weighted mean of the `size` samples nearest that end, or of all of them if there are fewer. Sample `n` of those `m` has the weight `(x * (1 - x))^2`, where `x = (n + 0.5) / m`. Nothing is subtracted from any frame.
+- **Tones nearer to 0 Hz.** An offset fills bin 0 under the rectangular window, bins 0 and 1 under Hamming and Hann, 0 to 2 under Blackman, and 0 to 3 under Blackman-Harris. It can hide a tone in those bins or the next, or give it the wrong frequency and strength. Choose a `size` of at least `5 * sample_rate / frequency` for your lowest tone.
+- **Rebuilding.** The offset comes back whole unless you edit those bins. Mute them all to remove it, since muting only some leaves part of it.
+- **An offset that drifts** is part of the signal, and isn't removed. From bin 5 up, a steady drift adds up to a tenth of its rise over one frame to a cell's amplitude. That's at the signal's ends, or throughout under the rectangular window. It can bend tones that weak, or give false tracks, so keep `min_amplitude` well above it. A sudden step reaches every bin of the frames around it.
+- **The sine window** spreads an offset over all bins: about 2% of it at bin 5, 0.5% at bin 10, and a quarter as much at each doubling. That can bend or hide weak tones and give false tracks. **A custom window** spreads it as its own transform does, and has no such promise either. With these, subtract the offset first.
+
 ## What's proved, and what's tested
 These are proved for every input, for calls that return:
 - A plan that's accepted gives every sample of every signal a weight of at least 0.00001 in some frame.
@@ -68,9 +77,10 @@ These are proved for every input, for calls that return:
 
 These are only tested:
 - The coefficients match the Fourier transform's definition, and a window and hop that lose nothing are accepted.
-- An unedited signal comes back within 1e-14 of its scale when named windows overlap by half or more, and within 1e-9 at the faintest weight that's accepted.
+- An unedited signal comes back, with its offset, within 1e-14 of its scale when named windows overlap by half or more, and within 1e-9 at the faintest weight that's accepted.
 - A mask scales the right cells, or changes nothing if it's refused. Muted tones vanish from the rebuilt signal.
 - Under the Hann window, a lone steady tone in the middle of the range is found to within 0.0001 of a bin and 0.01% of its amplitude.
+- A constant offset has no peaks and leaves those of tones alone, within the limits above.
 - The closest track and peak are linked first, and no peak is left out unless its track is too short.
 
 Indexes and integer arithmetic are checked at run time. Passing `cell` or `peaks` a frame or a bin that doesn't exist panics, as does a NaN for `peaks`.

@@ -1,14 +1,16 @@
 // Runs a million samples through large frames, which the unit tests are too small to reach.
 
 import math { tau }
-import stft { Plan, TrackRules }
+import stft { Plan, Track, TrackRules }
 
 const sample_rate = 48_000.0
+const rules = TrackRules { min_amplitude: 0.2, max_jump: 5.0 }
 
 fn main() -> u8 {
   signal = List.filled_by(1_000_003, n => (tau * 440.25 * F64(n) / sample_rate).sin())
   for size in [4801, 65_536] {
-    spectrogram = Plan(sample_rate, size, hop: size / 2).analyze(signal)
+    plan = Plan(sample_rate, size, hop: size / 2)
+    spectrogram = plan.analyze(signal)
     rebuilt = spectrogram.rebuild()
     if rebuilt.size != signal.size
         or any n, sample in signal { not rebuilt[n].is_near(sample, 1e-14) } {
@@ -16,12 +18,25 @@ fn main() -> u8 {
       return 1
     }
 
-    tracks = spectrogram.tracks(TrackRules { min_amplitude: 0.2, max_jump: 5.0 })
+    tracks = spectrogram.tracks(rules)
     if tracks.size != 1 or not tracks[0].peaks[10].frequency.is_near(440.25, 0.001) {
       Log.line("frames of {size} didn't follow the tone")
+      return 1
+    }
+
+    raised = plan.analyze(signal.map(sample => sample + 2048.0)).tracks(rules)
+    if raised.size != 1 or not tracks_agree(raised[0], tracks[0]) {
+      Log.line("in frames of {size}, an offset changed the tone's track")
       return 1
     }
   }
 
   0
+}
+
+fn tracks_agree(a: Track, b: Track) -> Bool {
+  a.peaks.size == b.peaks.size and every at, peak in a.peaks {
+    peak.frequency.is_near(b.peaks[at].frequency, 1e-9)
+      and peak.amplitude.is_near(b.peaks[at].amplitude, 1e-9)
+  }
 }
