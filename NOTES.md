@@ -20,7 +20,7 @@ None.
 - To a mute or a mask, a frame that's centered outside the signal lies at the nearest sample. Tracks leave such frames out.
 - A region that's backward or has a NaN is refused. One that lies outside the signal mutes nothing.
 - The first and last bins are never peaks. Nor is a bin that an offset can fill, if the unedited bins fell all the way to it from 0 Hz.
-- In finding peaks, two bins count as equal if they differ by no more than one part in ten million, or 1e-14 of the frame's unedited bin 0. So a lone click has no peaks, and nor has the rounding of an offset.
+- In finding peaks, two bins count as equal if they differ by no more than one part in ten million, or 1e-14 of the frame's unedited bin 0. So a lone click away from the signal's ends has no peaks, and nor has the rounding of an offset.
 - A track takes the nearest frequency, with no regard to its slope, so two that cross may swap, or one may end and start again.
 - A gap allows no larger jump: `max_jump` limits each step, however many frames it spans.
 - Tracks that were heard in the frame before choose their peaks ahead of those in a gap. A tie goes to the lower frequency.

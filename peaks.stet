@@ -36,7 +36,7 @@ fn Baseline.is_stronger(self, magnitude: F64, other: F64) -> Bool {
 
 // Returns a frame's peaks of at least `min_amplitude`, from low to high. A peak is a bin that's
 // stronger than the one below and no weaker than the one above, so the first and last bins never
-// are. Bins that differ only by rounding count as equal, and no edit makes a peak of an offset.
+// are. Bins that differ only by rounding count as equal, and an offset's own bins are skipped.
 pub fn Spectrogram.peaks(self, frame: Int, min_amplitude: F64) -> List<Peak> {
   require 0 <= frame < @frames.size, not min_amplitude.is_nan()
 
