@@ -94,8 +94,8 @@ pub fn Spectrogram.cell(self, frame: Int, bin: Int) -> Cell {
 pub fn Spectrogram.extent(self, frame: Int, bin: Int) -> Region {
   Region {
     ..@frame_extent(frame),
-    low: max((F64(bin) - 0.5) * @plan.bin_width(), 0.0),
-    high: min((F64(bin) + 0.5) * @plan.bin_width(), @plan.sample_rate / 2.0),
+    low: @plan.hertz_at(half_bins: max(2 * bin - 1, 0)),
+    high: @plan.hertz_at(half_bins: min(2 * bin + 1, @plan.framing.size)),
   }
 }
 

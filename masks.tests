@@ -117,3 +117,17 @@ test "a mute keeps or removes an offset right up to the signal's ends" {
   spectrogram.mute(muted)
   expect signals_agree(spectrogram.rebuild(), List.filled(length, left), 1e-12)
 }
+
+test "the last bin ends at exactly half the sample rate, however its width rounds" {
+  sample_rate = each(1.0, 8000.0, 44_100.0)
+  size = each(19, 30, 41, 49, 86)
+  original = Plan(sample_rate, size, size, :rectangular).analyze(noise(8, 1))
+  last = size / 2
+  expect original.frequency(last) <= sample_rate / 2.0
+
+  for low in [sample_rate / 2.0, original.frequency(last)] {
+    var spectrogram = copy original
+    spectrogram.mute(Region { low })
+    expect spectrogram.frames[0].find(Complex {}) == last
+  }
+}

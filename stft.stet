@@ -148,7 +148,12 @@ pub fn Spectrogram.time(self, frame: Int) -> F64 {
   F64(@plan.framing.center(frame)) / @plan.sample_rate
 }
 
-pub fn Spectrogram.frequency(self, bin: Int) -> F64 { F64(bin) * @plan.bin_width() }
+pub fn Spectrogram.frequency(self, bin: Int) -> F64 { @plan.hertz_at(half_bins: 2 * bin) }
+
+// The top of the range is exact, where a product could round to either side of it.
+fn Plan.hertz_at(self, half_bins: Int) -> F64 {
+  if half_bins == @framing.size { @sample_rate / 2.0 } else { F64(half_bins) / 2.0 * @bin_width() }
+}
 
 // The hertz from one bin to the next.
 pub fn Plan.bin_width(self) -> F64 { @sample_rate / F64(@framing.size) }
