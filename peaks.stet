@@ -44,7 +44,8 @@ pub fn Spectrogram.peaks(self, frame: Int, min_amplitude: F64) -> List<Peak> {
   claim every bin: Int { result.count(peak => peak.bin == bin) <= 1 }
 
   baseline = @baselines[frame]
-  magnitudes = @frames[frame].map(value => value.magnitude())
+  bins = @frames[frame]
+  magnitudes = bins.map(value => value.magnitude())
   var peaks = List<Peak>()
   for bin in baseline.last_bin + 1..magnitudes.size - 1 {
     invariant every other: Int {
@@ -54,7 +55,9 @@ pub fn Spectrogram.peaks(self, frame: Int, min_amplitude: F64) -> List<Peak> {
     (below, middle, above) = (magnitudes[bin - 1], magnitudes[bin], magnitudes[bin + 1])
     if not baseline.is_stronger(middle, below) or baseline.is_stronger(above, middle) { continue }
 
-    Refined { offset, amplitude } = @plan.refiner.refine(below, middle, min(above, middle))
+    around = [bins[bin - 1], bins[bin], bins[bin + 1]]
+    Refined { offset, amplitude } =
+      @plan.refiner.refine(around, [below, middle, min(above, middle)])
     if amplitude >= min_amplitude {
       frequency = (F64(bin) + offset) * @plan.bin_width()
       peaks.push(Peak { frame, bin, time: @time(frame), frequency, amplitude })

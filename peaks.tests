@@ -1,5 +1,5 @@
 import math { tau }
-import ./src/models { cosine_windows, noise, sensor, tone }
+import ./src/models { cosine_windows, noise, sensor, tone, tukey }
 
 // Bins are 1 Hz apart, and this frame lies wholly on a signal of 256 samples.
 const whole_frame = 3
@@ -7,9 +7,9 @@ const whole_frame = 3
 fn plan_with(window: Window) -> Plan { Plan(256.0, 256, 64, window) }
 
 test "a steady tone's frequency and amplitude are found wherever it falls between bins" {
-  // What's left is mostly leakage from the tone's mirror image, which the rectangle lets through.
+  // What's left is mostly leakage from the tone's mirror image, which Hamming lets through.
   (window, tolerance) = each(
-    (Window.rectangular, 1e-2),
+    (Window.rectangular, 2e-4),
     (Window.hamming, 2e-3),
     (Window.sine, 2e-4),
     (Window.hann, 1e-4),
@@ -23,6 +23,31 @@ test "a steady tone's frequency and amplitude are found wherever it falls betwee
     expect peak.frequency.is_near(frequency, tolerance)
     expect peak.amplitude.is_near(3.0, 3.0 * tolerance)
     expect peak.time == 0.5
+  }
+}
+
+test "under the rectangle, faint noise hardly moves a tone that's on a bin" {
+  (clean, hiss) = (tone(256, 256.0, 60.0), noise(256, each(1..=5)))
+  signal = List.filled_by(256, n => clean[n] + 1e-4 * hiss[n])
+  peaks = plan_with(:rectangular).analyze(signal).peaks(whole_frame, 0.5)
+  expect peaks.size == 1
+  expect peaks[0].frequency.is_near(60.0, 2e-5)
+  expect peaks[0].amplitude.is_near(1.0, 2e-5)
+}
+
+test "under the rectangle, a short tone at the edge of a frame is as strong as its share of it" {
+  signal = tone(64, 256.0, 60.0) + List.filled(192, 0.0)
+  peaks = plan_with(:rectangular).analyze(signal).peaks(whole_frame, 0.1)
+  expect peaks.size == 1 and peaks[0].amplitude.is_near(0.25, 1e-5)
+}
+
+test "a custom window with little taper finds a tone between bins at its full strength" {
+  plan = plan_with(tukey(256, each(0.01, 0.1, 0.25, 0.5)))
+  for frequency in [60.5, 60.33, 60.05, 60.0, 59.8] {
+    peaks = plan.analyze(tone(256, 256.0, frequency)).peaks(whole_frame, 0.5)
+    expect peaks.size == 1
+    expect peaks[0].amplitude.is_near(1.0, 1e-4)
+    expect peaks[0].frequency.is_near(frequency, 1e-4)
   }
 }
 
@@ -50,8 +75,8 @@ test "silence has no peaks" {
 
 test "huge and tiny tones are found too" {
   amplitude = each(1e-300, max_sample)
-  peaks =
-    plan_with(:hann).analyze(tone(256, 256.0, 60.3, amplitude)).peaks(whole_frame, amplitude / 2.0)
+  plan = plan_with(each(:hann, :rectangular))
+  peaks = plan.analyze(tone(256, 256.0, 60.3, amplitude)).peaks(whole_frame, amplitude / 2.0)
   expect peaks.size == 1 and peaks[0].frequency.is_near(60.3, 1e-4)
   expect peaks[0].amplitude.is_near(amplitude, 1e-4 * amplitude)
 }
@@ -145,8 +170,6 @@ fn expect_same_peaks(size: Size, length: Size, sound: Sound, offset: F64, change
       made.apply(edit raised)
     }
 
-    // Under the rectangle, the refiner's table stretches small estimates about 40 times.
-    stretch = if window is :rectangular { 50.0 } else { 1.0 }
     for frame in 0..plain.frames.size {
       expected = plain.peaks(frame, 0.00123).filter(peak => peak.bin >= 5)
       found = raised.peaks(frame, 0.00123).filter(peak => peak.bin >= 5)
@@ -154,7 +177,7 @@ fn expect_same_peaks(size: Size, length: Size, sound: Sound, offset: F64, change
       for at, peak in found {
         // The flatter a peak is, the farther the same rounding moves its top.
         around = plain.frames[frame][peak.bin - 1..peak.bin + 2].map(value => value.magnitude())
-        shift = 1e-6 + stretch * rounding / (2.0 * around[1] - around[0] - around[2])
+        shift = 1e-6 + rounding / (2.0 * around[1] - around[0] - around[2])
         expect peak.frequency.is_near(expected[at].frequency, shift)
         expect peak.amplitude.is_near(expected[at].amplitude, shift * peak.amplitude)
       }

@@ -31,6 +31,14 @@ pub fn tone(length: Size, sample_rate: F64, frequency: F64, amplitude: F64 = 1.0
   List.filled_by(length, n => amplitude * (tau * frequency * F64(n) / sample_rate).cos())
 }
 
+// A custom window that's flat but for a cosine taper over this share of it.
+pub fn tukey(size: Size, tapered: F64) -> Window {
+  :custom(List.filled_by(size, n => {
+    place = F64(min(n, size - n)) / F64(size)
+    if place < tapered / 2.0 { 0.5 - 0.5 * (tau * place / tapered).cos() } else { 1.0 }
+  }))
+}
+
 pub fn signals_agree(a: [F64], b: [F64], tolerance: F64) -> Bool {
   a.size == b.size and every n in 0..a.size { a[n].is_near(b[n], tolerance) }
 }

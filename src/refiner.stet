@@ -4,12 +4,21 @@
 // when a glide widens the peak, but it has a bias that depends on the window. A table of what the
 // parabola says for known tones takes the bias out.
 
+import arrays
 import ./complex { Complex }
 
 // Tones from 0 to half a bin above a bin's center, in order of both `offset` and `estimate`.
-pub type Refiner { known: List<KnownTone> }
+pub type Refiner { fit: Fit, known: List<KnownTone> }
 
-// `gain` is the magnitude of the middle bin for a tone of amplitude 1.
+// What the parabola goes through. Magnitudes follow a glide best. But under a window with little
+// taper, a neighboring bin passes through 0 as a tone moves, and only its phase shows which side of
+// that it's on.
+type Fit = magnitudes | coefficients
+
+// What a parabola says of a peak's offset and strength, before the table corrects it.
+type Top { estimate: F64, height: F64 }
+
+// `gain` is the height for a tone of amplitude 1.
 type KnownTone { offset: F64, estimate: F64, gain: F64 }
 
 // `offset` is in bins from the middle one, and lies between -0.5 and 0.5.
@@ -29,22 +38,43 @@ pub fn Refiner.new(weights: [F64]) -> Refiner {
     share * share * (1.5 - share)
   })
 
-  if calibrate(weights, offsets) is some(known) { return Refiner { known } }
+  responses = offsets.map(offset => response(weights, offset))
+  fits: [Fit; 2] = if has_null_beside_peak(responses) {
+    [:coefficients, :magnitudes]
+  } else {
+    [:magnitudes, :coefficients]
+  }
 
-  // The table can't be read backward, so the parabola's estimate stands.
-  gain = gain_at(weights, 0.0)
-  Refiner { known: offsets.map(offset => KnownTone { offset, estimate: offset, gain }) }
+  for fit in fits {
+    if calibrate(fit, offsets, responses) is some(known) { return Refiner { fit, known } }
+  }
+
+  // Neither table can be read backward, so the parabola's estimate stands.
+  gain = responses[0][1].magnitude()
+  known = offsets.map(offset => KnownTone { offset, estimate: offset, gain })
+  Refiner { fit: :magnitudes, known }
 }
 
-// Takes the magnitudes of three bins, of which the middle one is the largest.
-pub fn Refiner.refine(self, below: F64, middle: F64, above: F64) -> Refined {
-  estimate = first_estimate(below, middle, above)
-  at = @known[1..steps].partition_point(tone => tone.estimate <= estimate.abs())
+// Takes three bins and their magnitudes, of which the middle one is the largest.
+pub fn Refiner.refine(self, bins: [Complex; 3], magnitudes: [F64; 3]) -> Refined {
+  top = @fit.top(bins, magnitudes)
+  estimate = min(top.estimate.abs(), @known[steps].estimate)
+  at = @known[1..steps].partition_point(tone => tone.estimate <= estimate)
   (left, right) = (@known[at], @known[at + 1])
-  share = (estimate.abs() - left.estimate) / (right.estimate - left.estimate)
+  share = (estimate - left.estimate) / (right.estimate - left.estimate)
   Refined {
-    offset: (left.offset + share * (right.offset - left.offset)).copysign(estimate),
-    amplitude: middle / (left.gain + share * (right.gain - left.gain)),
+    offset: (left.offset + share * (right.offset - left.offset)).copysign(top.estimate),
+    amplitude: top.height / (left.gain + share * (right.gain - left.gain)),
+  }
+}
+
+fn Fit.top(self, bins: [Complex; 3], magnitudes: [F64; 3]) -> Top {
+  match self {
+    :magnitudes => Top {
+      estimate: first_estimate(magnitudes[0], magnitudes[1], magnitudes[2]),
+      height: magnitudes[1],
+    }
+    :coefficients => top_of_coefficients(bins[0], bins[1], bins[2])
   }
 }
 
@@ -57,28 +87,47 @@ fn first_estimate(below: F64, middle: F64, above: F64) -> F64 {
   parabola_top(below, middle, above)
 }
 
-// Returns none for a custom window that doesn't give a tone one clear peak.
-fn calibrate(weights: [F64], offsets: [F64]) -> List<KnownTone>? {
-  var known = List<KnownTone>()
-  for offset in offsets {
-    gain = gain_at(weights, offset)
-    (below, above) = (gain_at(weights, 1.0 + offset), gain_at(weights, 1.0 - offset))
-    if gain <= below or gain < above { return none }
+// This is Jacobsen's estimate, the real part of (below - above) / bend. What leaks from other tones
+// is much the same in all three bins, so it cancels. The bend also misses a sound at the edge of
+// the frame, so the height is never less than the middle bin's.
+fn top_of_coefficients(below: Complex, middle: Complex, above: Complex) -> Top {
+  bend = middle * 2.0 - below - above
+  scale = bend.magnitude()
+  height = max(scale / 2.0, middle.magnitude())
+  if scale == 0.0 { return Top { estimate: 0.0, height } }
 
-    estimate = parabola_top(below, gain, above)
+  // Dividing twice avoids the square of a huge or tiny scale.
+  Top { estimate: ((below - above) * (bend / scale).conjugate()).re / scale, height }
+}
+
+// Without one, the bin below a peak only gets weaker as the tone moves up and away from it.
+fn has_null_beside_peak(responses: [[Complex; 3]]) -> Bool {
+  not responses.map(bins => -bins[0].magnitude()).is_sorted()
+}
+
+// Returns none if a tone has no one clear peak, or if two tones would get the same estimate.
+fn calibrate(fit: Fit, offsets: [F64], responses: [[Complex; 3]]) -> List<KnownTone>? {
+  var known = List<KnownTone>()
+  for at, bins in responses {
+    (below, middle, above) = (bins[0].magnitude(), bins[1].magnitude(), bins[2].magnitude())
+    if middle <= below or middle < above { return none }
+
+    Top { estimate, height } = fit.top(bins, [below, middle, above])
     if known.last() is some(previous) and estimate <= previous.estimate { return none }
-    known.push(KnownTone { offset, estimate, gain })
+    known.push(KnownTone { offset: offsets[at], estimate, gain: height })
   }
 
   known
 }
 
-// The magnitude that a tone of amplitude 1 gives a bin that's `distance` bins from it.
-fn gain_at(weights: [F64], distance: F64) -> F64 {
-  rotation = Complex.from_turns(distance / F64(weights.size))
-  var sum = Complex {}
-  for weight in weights { sum = sum * rotation + Complex { re: weight } }
-  sum.magnitude() / 2.0
+// What a tone of amplitude 1 gives three bins in a row, if it's `offset` bins above the middle one.
+fn response(weights: [F64], offset: F64) -> [Complex; 3] {
+  arrays.map([offset + 1.0, offset, offset - 1.0], distance => {
+    rotation = Complex.from_turns(distance / F64(weights.size))
+    var sum = Complex {}
+    for weight in reverse weights { sum = sum * rotation + Complex { re: weight } }
+    sum / 2.0
+  })
 }
 
 // Fourth roots make a peak about as round as the usual logarithms do, and can take a muted bin's 0.

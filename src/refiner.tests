@@ -8,6 +8,7 @@ test "each named window can be calibrated" {
 
 test "a window that hears all frequencies alike falls back on the parabola" {
   refiner = Refiner([0.0, 0.0, 0.0, 1.0])
-  refined = refiner.refine(0.0, 81.0, 16.0)
+  refined =
+    refiner.refine([Complex {}, Complex { re: 81.0 }, Complex { re: 16.0 }], [0.0, 81.0, 16.0])
   expect refined.offset.is_near(0.25, 1e-15) and refined.amplitude == 162.0
 }
