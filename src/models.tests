@@ -43,6 +43,8 @@ pub fn signals_agree(a: [F64], b: [F64], tolerance: F64) -> Bool {
   a.size == b.size and every n in 0..a.size { a[n].is_near(b[n], tolerance) }
 }
 
+pub const named_windows: List<Window> = [Window.sine].list() + cosine_windows
+
 // The windows that keep a constant within the lowest four bins.
 pub const cosine_windows: List<Window> = [
   :rectangular,
