@@ -52,6 +52,7 @@ pub type Plan {
   fft: RealFft,
   refiner: Refiner,
 }
+  claim @sample_rate.is_finite() and @sample_rate > 0.0
   claim @weights.size == @framing.size
   claim every offset in 0..@framing.hop { keeps_offset(@weights, @framing.hop, offset) }
 
@@ -59,6 +60,11 @@ pub type Plan {
 // frequencies apart, and blurs time more. A quarter of the size is a good hop.
 pub fn Plan.new(sample_rate: F64, size: Int, hop: Int, window: Window = :hann) -> Plan
     fails PlanError {
+  claim succeeds == (sample_rate.is_finite() and sample_rate > 0.0 and suits(window, size, hop))
+  claim if succeeds {
+    result.sample_rate == sample_rate and result.is_for(size, hop, window)
+  }
+
   if not (sample_rate.is_finite() and sample_rate > 0.0) { fail :bad_sample_rate }
   if size < 1 { fail :bad_size }
   if hop < 1 { fail :bad_hop }
@@ -86,6 +92,29 @@ pub fn Plan.new(sample_rate: F64, size: Int, hop: Int, window: Window = :hann) -
     fft: RealFft(size),
     refiner: Refiner(weights),
   }
+}
+
+// The window loses no sample at this hop, and a tone's strength can be measured against it.
+pub spec fn suits(window: Window, size: Int, hop: Int) -> Bool {
+  if not (1 <= hop <= size) { return false }
+  if window is :custom(given) {
+    if given.size != size or given.any(weight => not weight.is_finite()) { return false }
+  }
+
+  weights = weights_of(window, size)
+  not (math.sum(weights) < 1e-5) and every offset in 0..hop { keeps_offset(weights, hop, offset) }
+}
+
+// Every part of the plan comes from these choices.
+pub spec fn Plan.is_for(self, size: Int, hop: Int, window: Window) -> Bool {
+  @framing.size == size
+    and @framing.hop == hop
+    and identical(@weights, weights_of(window, size))
+    and identical(@weight_sum, math.sum(@weights))
+    and @last_constant_bin == windows.last_constant_bin(window)
+    and identical(@inverse_weights, inverse_weights_of(@weights, hop))
+    and identical(@fft, RealFft(size))
+    and identical(@refiner, Refiner(@weights))
 }
 
 // Samples beyond this are refused. It leaves room for the sums in a transform of any size.
