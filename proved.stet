@@ -1,8 +1,9 @@
 // Laws that span several calls. This file is only here for its proofs.
 
 import ./src/framing { Framing }
-import ./src/window { keeps_offset }
-import ./stft { Plan }
+import ./src/real_fft { RealFft }
+import ./src/window as windows { keeps_offset, weights_of }
+import ./stft { Complex, Plan, Spectrogram, Window }
 
 pub fn round_trip(plan: Plan, signal: [F64]) -> List<F64> {
   claim if succeeds { result.size == signal.size }
@@ -10,8 +11,51 @@ pub fn round_trip(plan: Plan, signal: [F64]) -> List<F64> {
   plan.analyze(signal).rebuild()
 }
 
+// Whatever size, hop and window are accepted, any sample of any signal goes into one of the frames
+// that `analyze` returns, at a place where that window's weight is at least 0.00001.
+pub fn no_sample_is_lost(
+  sample_rate: F64,
+  size: Int,
+  hop: Int,
+  window: Window,
+  signal: [F64],
+  sample: Size,
+) -> Spectrogram {
+  require sample < signal.size
+
+  claim if succeeds {
+    any frame, bins in result.frames {
+      at = sample - Framing { size, hop }.start(frame)
+      weights_of(window, size).get(at) is some(weight)
+        and weight.abs() >= 1e-5
+        and has_input(RealFft(size), bins, at, signal[sample] * weight)
+    }
+  }
+
+  plan = Plan(sample_rate, size, hop, window)
+  spectrogram = plan.analyze(signal)
+  proof every_sample_has_weight(
+    Framing { size, hop },
+    weights_of(window, size),
+    signal.size,
+    sample,
+  )
+  prove every frame, bins in spectrogram.frames {
+    every at, value in plan.input_of(signal, frame) { has_input(RealFft(size), bins, at, value) }
+  }
+
+  spectrogram
+}
+
+// The bins are the transform of samples that have this value at this position.
+spec fn has_input(fft: RealFft, bins: [Complex], at: Int, value: F64) -> Bool {
+  any samples: List<F64> {
+    fft.transforms(samples, bins) and 0 <= at < samples.size and identical(samples[at], value)
+  }
+}
+
 // What a Plan claims of its window is enough for every sample of every signal, even at its ends.
-pub proof fn no_sample_is_lost(framing: Framing, weights: [F64], length: Size, sample: Size) {
+pub proof fn every_sample_has_weight(framing: Framing, weights: [F64], length: Size, sample: Size) {
   require weights.size == framing.size, sample < length
   require every offset in 0..framing.hop { keeps_offset(weights, framing.hop, offset) }
 

@@ -53,7 +53,7 @@ pub type Plan {
   refiner: Refiner,
 }
   claim @sample_rate.is_finite() and @sample_rate > 0.0
-  claim @weights.size == @framing.size
+  claim @weights.size == @framing.size and @fft.size == @framing.size
   claim every offset in 0..@framing.hop { keeps_offset(@weights, @framing.hop, offset) }
 
 // Plans frames of `size` samples that start `hop` samples apart. A larger size tells closer
@@ -138,36 +138,82 @@ pub type Spectrogram {
   pub readonly frames: List<List<Complex>>,
   baselines: List<Baseline>,
 }
+  claim @frames.size == @plan.framing.frame_count(@signal_length)
+  claim every bins in @frames { bins.size == @plan.bin_count() }
 
 // Transforms a signal of any length. Frames that hang over its ends see the level that it rests at
 // near that end. Silence would turn an offset into a step, which reaches every bin.
 pub fn Plan.analyze(self, signal: [F64]) -> Spectrogram fails BadSample {
   claim succeeds == signal.all(sample => sample.abs() <= max_sample)
-  claim if succeeds { result.signal_length == signal.size }
+  claim if succeeds { result.is_analysis_of(signal, self) }
 
   if signal.find_where(sample => not (sample.abs() <= max_sample)) is some(index) {
     fail BadSample { index }
   }
 
-  level_before = resting_level(signal.first_items(@framing.size))
-  level_after = resting_level(signal.last_items(@framing.size))
-
+  levels = @end_levels(signal)
   var frames = List<List<Complex>>(), baselines = List<Baseline>()
   var tapered = List.filled(@framing.size, 0.0), scratch = @fft.scratch()
   for frame in 0..@framing.frame_count(signal.size) {
-    start = @framing.start(frame)
-    (first, end) = @framing.overlap(frame, signal.size)
-    for at in 0..first { tapered[at] = level_before * @weights[at] }
-    for at in first..end { tapered[at] = signal[start + at] * @weights[at] }
-    for at in end..@framing.size { tapered[at] = level_after * @weights[at] }
+    invariant frames.size == frame and tapered.size == @framing.size
+    invariant every bins in frames { bins.size == @bin_count() }
+    invariant every done, bins in frames {
+      @fft.transforms(@tapered_frame(signal, levels, done), bins)
+    }
 
+    @taper(signal, levels, frame, edit tapered)
     var bins = List.filled(@bin_count(), Complex {})
+    spec before = scratch
     @fft.forward(tapered, edit bins, edit scratch)
+    prove identical(bins, @fft.bins_of(tapered, before))
+    prove @fft.transforms(tapered, bins)
     baselines.push(Baseline(bins, @last_constant_bin))
     frames.push(bins)
   }
 
   Spectrogram { plan: self, signal_length: signal.size, frames, baselines }
+}
+
+// What frames see before a signal's first sample, and after its last.
+data EndLevels { before: F64, after: F64 }
+
+fn Plan.end_levels(self, signal: [F64]) -> EndLevels {
+  EndLevels {
+    before: resting_level(signal.first_items(@framing.size)),
+    after: resting_level(signal.last_items(@framing.size)),
+  }
+}
+
+fn Plan.taper(self, signal: [F64], levels: EndLevels, frame: Int, edit tapered: List<F64>) {
+  proved require tapered.size == @framing.size
+
+  claim identical(tapered, @tapered_frame(signal, levels, frame))
+
+  start = @framing.start(frame)
+  (first, end) = @framing.overlap(frame, signal.size)
+  for at in 0..first { tapered[at] = levels.before * @weights[at] }
+  for at in first..end { tapered[at] = signal[start + at] * @weights[at] }
+  for at in end..@framing.size { tapered[at] = levels.after * @weights[at] }
+}
+
+spec fn Plan.tapered_frame(self, signal: [F64], levels: EndLevels, frame: Int) -> [F64] {
+  range_list(0, @weights.size).map(at => {
+    sample = @framing.sample_at(frame, at)
+    level = if sample < 0 { levels.before } else { levels.after }
+    (signal.get(sample) else level) * @weights[at]
+  })
+}
+
+// What `analyze` passes to the Fourier transform for a frame.
+internal spec fn Plan.input_of(self, signal: [F64], frame: Int) -> [F64] {
+  @tapered_frame(signal, @end_levels(signal), frame)
+}
+
+// Each frame is the transform of the samples around its center, times the plan's window.
+pub spec fn Spectrogram.is_analysis_of(self, signal: [F64], plan: Plan) -> Bool {
+  identical(@plan, plan)
+    and @signal_length == signal.size
+    and every frame, bins in @frames { plan.fft.transforms(plan.input_of(signal, frame), bins) }
 }
 
 pub fn Plan.bin_count(self) -> Size { @framing.size / 2 + 1 }

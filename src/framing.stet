@@ -12,6 +12,11 @@ pub fn Framing.center(self, frame: Int) -> Int { (frame - @leading_frames()) * @
 
 pub fn Framing.start(self, frame: Int) -> Int { @center(frame) - @size / 2 }
 
+// The sample that lies at a position in a frame, which may be off either end of the signal.
+pub spec fn Framing.sample_at(self, frame: Int, at: Int) -> Int {
+  (frame - @leading_frames()) * @hop - @size / 2 + at
+}
+
 pub fn Framing.frame_count(self, length: Size) -> Int {
   if length == 0 { 0 } else { (length - 1 - @start(0)) / @hop + 1 }
 }

@@ -6,7 +6,7 @@ import ./fft { Fft }
 
 // An even number of samples is packed in pairs into a complex transform of half the size, and
 // `twiddles` untangles the result. An odd number takes a transform of the full size.
-pub type RealFft { size: Size, fft: Fft, twiddles: List<Complex> }
+pub type RealFft { pub readonly size: Size, fft: Fft, twiddles: List<Complex> }
 
 // Working memory for one RealFft, which can be reused from call to call.
 pub type Scratch { values: List<Complex>, inner: fft.Scratch }
@@ -77,4 +77,17 @@ pub fn RealFft.inverse(self, bins: [Complex], edit samples: [F64], edit scratch:
     samples[2 * n] = value.re * scale
     samples[2 * n + 1] = -value.im * scale
   }
+}
+
+// `forward` gives these bins for these samples, with some working memory.
+pub spec fn RealFft.transforms(self, samples: [F64], bins: [Complex]) -> Bool {
+  samples.size <= 1 << 48 and any scratch: Scratch {
+    @bins_of(samples, scratch) returns _ and identical(@bins_of(samples, scratch), bins)
+  }
+}
+
+pub fn RealFft.bins_of(self, samples: [F64], take scratch: Scratch) -> List<Complex> {
+  var bins = List.filled(@size / 2 + 1, Complex {})
+  @forward(samples, edit bins, edit scratch)
+  bins
 }
