@@ -53,7 +53,8 @@ pub type Plan {
   refiner: Refiner,
 }
   claim @sample_rate.is_finite() and @sample_rate > 0.0
-  claim @weights.size == @framing.size and @fft.size == @framing.size
+  claim @weights.size == @framing.size and @inverse_weights.size == @framing.size
+  claim @fft.size == @framing.size
   claim every offset in 0..@framing.hop { keeps_offset(@weights, @framing.hop, offset) }
 
 // Plans frames of `size` samples that start `hop` samples apart. A larger size tells closer
@@ -238,17 +239,65 @@ pub fn Plan.bin_width(self) -> F64 { @sample_rate / F64(@framing.size) }
 pub fn Spectrogram.rebuild(self) -> List<F64> {
   claim result.size == @signal_length
 
-  framing = @plan.framing
+  // It adds up every frame's inverse transform, each at the place where `analyze` took it from.
+  claim any pieces: List<List<F64>> { @inverts_to(pieces) and @plan.adds_up_to(pieces, result) }
+
   var signal = List.filled(@signal_length, 0.0)
-  var tapered = List.filled(framing.size, 0.0), scratch = @plan.fft.scratch()
+  var tapered = List.filled(@plan.framing.size, 0.0), scratch = @plan.fft.scratch()
+  spec var inverted: [List<F64>] = []
   for frame, bins in @frames {
+    invariant inverted.size == frame and signal.size == @signal_length
+    invariant tapered.size == @plan.framing.size
+    invariant every done, piece in inverted { @plan.fft.inverts(@frames[done], piece) }
+    invariant @plan.adds_up_to(inverted, signal)
+
+    spec before = scratch
+    spec stale = tapered
     @plan.fft.inverse(bins, edit tapered, edit scratch)
-    start = framing.start(frame)
-    (first, end) = framing.overlap(frame, @signal_length)
-    for at in first..end {
-      signal[start + at] += tapered[at] * @plan.inverse_weights[at]
-    }
+    prove identical(tapered, @plan.fft.samples_of(bins, stale, before))
+    prove @plan.fft.inverts(bins, tapered)
+    @plan.add_piece(frame, tapered, edit signal)
+    spec inverted = inverted + [tapered]
   }
 
+  prove @inverts_to(inverted)
   signal
+}
+
+fn Plan.add_piece(self, frame: Int, piece: [F64], edit signal: List<F64>) {
+  claim signal.size == old signal.size
+  claim every sample, value in signal {
+    identical(value, @with_piece((old signal)[sample], frame, piece, sample))
+  }
+
+  start = @framing.start(frame)
+  (first, end) = @framing.overlap(frame, signal.size)
+  for at in first..end { signal[start + at] += piece[at] * @inverse_weights[at] }
+}
+
+// Each piece is the inverse transform of its frame.
+spec fn Spectrogram.inverts_to(self, pieces: [List<F64>]) -> Bool {
+  pieces.size == @frames.size
+    and every frame, piece in pieces { @plan.fft.inverts(@frames[frame], piece) }
+}
+
+spec fn Plan.adds_up_to(self, pieces: [List<F64>], signal: [F64]) -> Bool {
+  every sample, value in signal { identical(value, @total_at(pieces, sample)) }
+}
+
+spec fn Plan.total_at(self, pieces: [List<F64>], sample: Int) -> F64 {
+  if pieces.size == 0 { return 0.0 }
+
+  last = pieces.size - 1
+  @with_piece(@total_at(pieces[..last], sample), last, pieces[last], sample)
+}
+
+// A piece adds to each sample that its frame covers, times the inverse weight there.
+spec fn Plan.with_piece(self, total: F64, frame: Int, piece: [F64], sample: Int) -> F64 {
+  at = sample - @framing.sample_at(frame, 0)
+  if 0 <= at < @framing.size and piece.get(at) is some(value) {
+    total + value * @inverse_weights[at]
+  } else {
+    total
+  }
 }

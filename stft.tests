@@ -99,6 +99,27 @@ test "a window is refused if a sample gets no weight, and otherwise rebuilds" (
   }
 }
 
+// Weights of either sign, down to a thousandth of the largest.
+type Thousandths = Int where -1000 <= it <= 1000, it != 0
+type Weights = List<Thousandths> where 1 <= it.size <= 40
+
+test "uneven and negative weights rebuild a signal on an offset, at any hop" (
+  given: Weights,
+  hop: u8,
+  length: u8,
+  offset: i16,
+) {
+  window = Window.custom(given.map(weight => F64(weight)))
+  if given.sum() <= 0 {
+    expect Plan(1.0, given.size, 1, window) fails :not_a_taper
+    return
+  }
+
+  signal = noise(length, 1).map(sample => sample + F64(offset))
+  rebuilt = Plan(1.0, given.size, 1 + hop % given.size, window).analyze(signal).rebuild()
+  expect signals_agree(rebuilt, signal, 1e-11 * (1.0 + F64(offset).abs()))
+}
+
 test "the faintest weight that's accepted still rebuilds nine digits" {
   size = each(1024, 1009)
   var weights = List.filled(size, 1.0)

@@ -91,3 +91,23 @@ pub fn RealFft.bins_of(self, samples: [F64], take scratch: Scratch) -> List<Comp
   @forward(samples, edit bins, edit scratch)
   bins
 }
+
+// `inverse` gives these samples for these bins, with some working memory.
+pub spec fn RealFft.inverts(self, bins: [Complex], samples: [F64]) -> Bool {
+  bins.size <= 1 << 48 and any scratch: Scratch {
+    any stale: List<F64> {
+      @samples_of(bins, stale, scratch) returns _
+        and identical(@samples_of(bins, stale, scratch), samples)
+    }
+  }
+}
+
+pub fn RealFft.samples_of(
+  self,
+  bins: [Complex],
+  take samples: List<F64>,
+  take scratch: Scratch,
+) -> List<F64> {
+  @inverse(bins, edit samples, edit scratch)
+  samples
+}
