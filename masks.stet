@@ -60,20 +60,53 @@ spec fn Spectrogram.after_muting(self, muted: Region, frame: Int, bin: Int) -> C
 
 // Multiplies each cell by a gain from 0, which mutes it, to 1, which keeps it.
 pub fn Spectrogram.apply_mask(edit self, gain_of: fn(Cell) -> F64) fails BadGain {
+  claim succeeds == every frame, bins in old @frames {
+    every bin in 0..bins.size { 0.0 <= gain_of((old self).cell(frame, bin)) <= 1.0 }
+  }
+
   claim if fails { identical(self, old self) }
   claim @has_shape_of(old self)
+  claim if succeeds {
+    every frame, bins in old @frames {
+      every bin, value in bins {
+        identical(@frames[frame][bin], value * gain_of((old self).cell(frame, bin)))
+      }
+    }
+  }
 
   // Every gain is checked before any is applied, so that a failure changes nothing.
   var gains = List<List<F64>>()
   for frame, bins in @frames {
+    invariant gains.size == frame and every done, row in gains {
+      row.size == @frames[done].size and every bin, gain in row {
+        identical(gain, gain_of(@cell(done, bin))) and 0.0 <= gain <= 1.0
+      }
+    }
+
     row = List.filled_by(bins.size, bin => gain_of(@cell(frame, bin)))
     if row.find_where(gain => not (0.0 <= gain <= 1.0)) is some(bin) { fail BadGain { frame, bin } }
     gains.push(row)
   }
 
   for frame, edit bins in @frames {
-    for bin, edit value in bins { value = value * gains[frame][bin] }
+    invariant every done in 0..frame { is_scaled(@frames[done], (old @frames)[done], gains[done]) }
+
+    scale(edit bins, gains[frame])
   }
+}
+
+fn scale(edit bins: List<Complex>, gains: [F64]) {
+  proved require gains.size == bins.size
+
+  claim is_scaled(bins, old bins, gains)
+
+  for bin, edit value in bins { value = value * gains[bin] }
+}
+
+spec fn is_scaled(bins: [Complex], before: [Complex], gains: [F64]) -> Bool {
+  bins.size == before.size
+    and bins.size == gains.size
+    and every bin, value in bins { identical(value, before[bin] * gains[bin]) }
 }
 
 pub fn Spectrogram.cell(self, frame: Int, bin: Int) -> Cell {

@@ -11,6 +11,29 @@ pub fn round_trip(plan: Plan, signal: [F64]) -> List<F64> {
   plan.analyze(signal).rebuild()
 }
 
+// The claims on `apply_mask` only cover the closures in this package. Any mask that goes by its
+// cell alone amounts to a table of gains, so this passes it every such table.
+pub fn masked(spectrogram: Spectrogram, gains: [List<F64>]) -> Spectrogram {
+  proved require gains.size == spectrogram.frames.size
+  proved require every frame, bins in spectrogram.frames { gains[frame].size == bins.size }
+
+  claim succeeds == every row in gains {
+    every gain in row { 0.0 <= gain <= 1.0 }
+  }
+
+  claim if succeeds {
+    every frame, bins in spectrogram.frames {
+      every bin, value in bins {
+        identical(result.frames[frame][bin], value * gains[frame][bin])
+      }
+    }
+  }
+
+  var edited = spectrogram
+  edited.apply_mask(cell => gains[cell.frame][cell.bin])
+  edited
+}
+
 // Whatever size, hop and window are accepted, any sample of any signal goes into one of the frames
 // that `analyze` returns, at a place where that window's weight is at least 0.00001.
 pub fn no_sample_is_lost(
