@@ -112,12 +112,14 @@ spec fn is_scaled(bins: [Complex], before: [Complex], gains: [F64]) -> Bool {
 pub fn Spectrogram.cell(self, frame: Int, bin: Int) -> Cell {
   require 0 <= frame < @frames.size, 0 <= bin < @frames[frame].size
 
+  claim result.frame == frame and result.bin == bin
+
   // A tone is shared between a bin and its mirror image, unless they're the same bin.
   shares = if bin == 0 or 2 * bin == @plan.framing.size { 1.0 } else { 2.0 }
   Cell {
     frame,
     bin,
-    time: @time_in_signal(F64(@plan.framing.center(frame))),
+    time: @time_in_signal(half_samples: 2 * @plan.framing.center(frame)),
     frequency: @frequency(bin),
     amplitude: @frames[frame][bin].magnitude() * shares / @plan.weight_sum,
   }
@@ -133,14 +135,19 @@ pub fn Spectrogram.extent(self, frame: Int, bin: Int) -> Region {
 }
 
 fn Spectrogram.frame_extent(self, frame: Int) -> Region {
-  center = F64(@plan.framing.center(frame))
-  half_hop = F64(@plan.framing.hop) / 2.0
-  Region { start: @time_in_signal(center - half_hop), end: @time_in_signal(center + half_hop) }
+  (center, hop) = (@plan.framing.center(frame), @plan.framing.hop)
+  Region {
+    start: @time_in_signal(half_samples: 2 * center - hop),
+    end: @time_in_signal(half_samples: 2 * center + hop),
+  }
 }
 
-// The time of the point on the signal that's nearest to a position in samples.
-fn Spectrogram.time_in_signal(self, position: F64) -> F64 {
-  max(0.0, min(position, F64(@signal_length - 1))) / @plan.sample_rate
+// The time of the point on the signal that's nearest to a position.
+fn Spectrogram.time_in_signal(self, half_samples: Int) -> F64 {
+  last = max(@signal_length - 1, 0)
+  if half_samples >= 2 * last { return F64(last) / @plan.sample_rate }
+
+  F64(max(half_samples, 0)) / 2.0 / @plan.sample_rate
 }
 
 // Nothing differs but the values in the cells.

@@ -131,3 +131,41 @@ test "the last bin ends at exactly half the sample rate, however its width round
     expect spectrogram.frames[0].find(Complex {}) == last
   }
 }
+
+type Small = Int where 1 <= it <= 12
+type Quarters = Int where -4 <= it <= 52
+
+// Counting in quarters of a sample and of a bin makes the model exact, and puts many of a region's
+// sides right on a cell's.
+test "a mute zeroes the cells that are nearest to some point of the region" (
+  size: Small,
+  stride: Small,
+  length: Small,
+  times: (Quarters, Quarters),
+  pitches: (Quarters, Quarters),
+) {
+  hop = min(stride, size)
+  (start, end) = (min(times.0, times.1), max(times.0, times.1))
+  (low, high) = (min(pitches.0, pitches.1), max(pitches.0, pitches.1))
+  original = Plan(F64(size), size, hop, :rectangular).analyze(noise(length, 1))
+  var spectrogram = copy original
+  spectrogram.mute(Region {
+    start: F64(start) / F64(4 * size),
+    end: F64(end) / F64(4 * size),
+    low: F64(low) / 4.0,
+    high: F64(high) / 4.0,
+  })
+
+  for frame, bins in spectrogram.frames {
+    center = (original.time(frame) * F64(4 * size)).round().to_int() else panic("a time is finite")
+    is_in_time = any at in center - 2 * hop..=center + 2 * hop {
+      start <= at.clamp(0, 4 * (length - 1)) <= end
+    }
+
+    for bin, value in bins {
+      is_in_band = any at in low..=high { 0 <= at <= 2 * size and (at - 4 * bin).abs() <= 2 }
+      expect value
+        == if is_in_time and is_in_band { Complex {} } else { original.frames[frame][bin] }
+    }
+  }
+}

@@ -3,12 +3,25 @@
 import ./src/framing { Framing }
 import ./src/real_fft { RealFft }
 import ./src/window as windows { keeps_offset, weights_of }
-import ./stft { Complex, Plan, Spectrogram, Window }
+import ./stft { Complex, Plan, Region, Spectrogram, Window }
 
 pub fn round_trip(plan: Plan, signal: [F64]) -> List<F64> {
   claim if succeeds { result.size == signal.size }
 
   plan.analyze(signal).rebuild()
+}
+
+// No cell outlives a mute if its own time and frequency are in the region.
+pub fn muted(spectrogram: Spectrogram, region: Region, frame: Int, bin: Int) -> Complex {
+  proved require spectrogram.has_cell(frame, bin) and spectrogram.has_ordinary_scale()
+
+  spec cell = spectrogram.cell(frame, bin)
+  claim if region.has(cell.time, cell.frequency) { succeeds and result == Complex {} }
+
+  proof stft.extent_holds_its_cell(spectrogram, frame, bin)
+  var edited = spectrogram
+  edited.mute(region)
+  edited.frames[frame][bin]
 }
 
 // The claims on `apply_mask` only cover the closures in this package. Any mask that goes by its

@@ -4,7 +4,7 @@
 
 pub module
 
-part masks, peaks, tracks
+part extent_laws, masks, peaks, tracks
 
 import math
 import ./src/complex

@@ -25,3 +25,15 @@ pub fn Framing.frame_count(self, length: Size) -> Int {
 pub fn Framing.overlap(self, frame: Int, length: Size) -> (Int, Int) {
   (max(0, -@start(frame)), min(@size, length - @start(frame)))
 }
+
+// The other claims take the frames' places from these functions, so this pins them down.
+pub proof fn frames_follow_the_signal(framing: Framing, length: Size, frame: Int) {
+  require frame < Int.max_value()
+
+  spec start = framing.start(frame)
+  claim framing.center(frame) % framing.hop == 0
+  claim framing.center(frame) - start == framing.size / 2
+  claim framing.start(frame + 1) == start + framing.hop
+  claim (0 <= frame < framing.frame_count(length))
+    == (max(start, 0) < min(start + framing.size, length))
+}
