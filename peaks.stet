@@ -42,6 +42,15 @@ pub fn Spectrogram.peaks(self, frame: Int, min_amplitude: F64) -> List<Peak> {
 
   claim every peak in result { peak.frame == frame and peak.amplitude >= min_amplitude }
   claim every bin: Int { result.count(peak => peak.bin == bin) <= 1 }
+  claim every peak in result {
+    @stands_out(frame, peak.bin) and identical(peak, @peak_at(frame, peak.bin))
+  }
+
+  claim every bin in 0..@frames[frame].size {
+    if @stands_out(frame, bin) and @peak_at(frame, bin).amplitude >= min_amplitude {
+      any peak in result { peak.bin == bin }
+    }
+  }
 
   baseline = @baselines[frame]
   bins = @frames[frame]
@@ -50,6 +59,12 @@ pub fn Spectrogram.peaks(self, frame: Int, min_amplitude: F64) -> List<Peak> {
   for bin in baseline.last_bin + 1..magnitudes.size - 1 {
     invariant every other: Int {
       peaks.count(peak => peak.bin == other) <= if other < bin { 1 } else { 0 }
+    }
+
+    invariant every other in 0..bin {
+      if @stands_out(frame, other) and @peak_at(frame, other).amplitude >= min_amplitude {
+        any peak in peaks { peak.bin == other }
+      }
     }
 
     (below, middle, above) = (magnitudes[bin - 1], magnitudes[bin], magnitudes[bin + 1])
@@ -65,4 +80,31 @@ pub fn Spectrogram.peaks(self, frame: Int, min_amplitude: F64) -> List<Peak> {
   }
 
   peaks
+}
+
+spec fn Spectrogram.stands_out(self, frame: Int, bin: Int) -> Bool {
+  require 0 <= frame < @frames.size
+
+  (baseline, bins) = (@baselines[frame], @frames[frame])
+  baseline.last_bin < bin < bins.size - 1
+    and baseline.is_stronger(bins[bin].magnitude(), bins[bin - 1].magnitude())
+    and not baseline.is_stronger(bins[bin + 1].magnitude(), bins[bin].magnitude())
+}
+
+// What the refiner makes of a bin and its two neighbors. Only claims call this.
+fn Spectrogram.peak_at(self, frame: Int, bin: Int) -> Peak {
+  require 0 <= frame < @frames.size, 0 < bin < @frames[frame].size - 1
+
+  bins = @frames[frame]
+  (below, middle, above) =
+    (bins[bin - 1].magnitude(), bins[bin].magnitude(), bins[bin + 1].magnitude())
+  around = [bins[bin - 1], bins[bin], bins[bin + 1]]
+  Refined { offset, amplitude } = @plan.refiner.refine(around, [below, middle, min(above, middle)])
+  Peak {
+    frame,
+    bin,
+    time: @time(frame),
+    frequency: (F64(bin) + offset) * @plan.bin_width(),
+    amplitude,
+  }
 }

@@ -141,6 +141,7 @@ pub type Spectrogram {
 }
   claim @frames.size == @plan.framing.frame_count(@signal_length)
   claim every bins in @frames { bins.size == @plan.bin_count() }
+  claim @baselines.size == @frames.size
 
 // Transforms a signal of any length. Frames that hang over its ends see the level that it rests at
 // near that end. Silence would turn an offset into a step, which reaches every bin.
