@@ -52,9 +52,34 @@ pub fn Spectrogram.tracks(self, rules: TrackRules) -> List<Track> fails RulesErr
     }
   }
 
+  // No peak is made up or altered.
+  claim if succeeds {
+    every track in result { @has_peaks_of(track, rules) }
+  }
+
+  // No peak is left out, unless its track is too short.
+  claim if succeeds and rules.min_peaks <= 1 { @is_covered_by(result, rules) }
+  claim if succeeds {
+    is_permutation(result, @all_tracks(rules).filter(track => track.peaks.size >= rules.min_peaks))
+  }
+
+  claim if succeeds { is_in_order(result) }
+
   if not (rules.min_amplitude >= 0.0) { fail :bad_min_amplitude }
   if not (rules.max_jump >= 0.0) { fail :bad_max_jump }
   if rules.max_gap < 0 { fail :bad_max_gap }
+
+  long_tracks_in_order(@all_tracks(rules), rules.min_peaks)
+}
+
+fn Spectrogram.all_tracks(self, rules: TrackRules) -> List<Track> {
+  require rules.max_gap >= 0
+
+  claim every track in result { track.obeys(rules) and @has_peaks_of(track, rules) }
+  claim @is_covered_by(result, rules)
+  claim every frame: Int {
+    every bin: Int { times_used(result, frame, bin) <= 1 }
+  }
 
   var open = List<Track>(), ended = List<Track>()
   first_frame = @plan.framing.leading_frames()
@@ -68,19 +93,49 @@ pub fn Spectrogram.tracks(self, rules: TrackRules) -> List<Track> fails RulesErr
       }
     }
 
+    invariant every track in open { @has_peaks_of(track, rules) }
+    invariant every track in ended { @has_peaks_of(track, rules) }
+    invariant every peak: Peak {
+      if peak.frame < frame and @has_peak(peak, rules) {
+        times_used(open, peak.frame, peak.bin) + times_used(ended, peak.frame, peak.bin) >= 1
+      }
+    }
+
     peaks = @peaks(frame, rules.min_amplitude)
     proof peaks_are_new(peaks, frame)
+    prove @is_centered_on_signal(frame)
+    prove every peak in peaks { @has_peak(peak, rules) }
+    prove every peak: Peak {
+      if peak.frame == frame and @has_peak(peak, rules) { count_at(peaks, frame, peak.bin) >= 1 }
+    }
+
     link(edit open, peaks, frame, rules)
     open = end_lost_tracks(open, edit ended, frame + 1, rules)
   }
 
-  long_tracks_in_order(ended + open, rules.min_peaks)
+  prove every frame: Int {
+    if @is_centered_on_signal(frame) {
+      frame < first_frame + @signal_length.ceil_div(@plan.framing.hop)
+    }
+  }
+
+  ended + open
 }
 
 fn long_tracks_in_order(take tracks: List<Track>, min_peaks: Int) -> List<Track> {
   claim every frame: Int {
     every bin: Int {
       times_used(result, frame, bin) <= times_used(old tracks, frame, bin)
+    }
+  }
+
+  claim is_permutation(result, (old tracks).filter(track => track.peaks.size >= min_peaks))
+  claim is_in_order(result)
+  claim if min_peaks <= 1 {
+    every frame: Int {
+      every bin: Int {
+        times_used(result, frame, bin) == times_used(old tracks, frame, bin)
+      }
     }
   }
 
@@ -98,6 +153,12 @@ fn link(edit open: List<Track>, peaks: [Peak], frame: Int, rules: TrackRules) {
   claim every other: Int {
     every bin: Int {
       times_used(open, other, bin) == times_used(old open, other, bin) + count_at(peaks, other, bin)
+    }
+  }
+
+  claim every track in open {
+    every peak in track.peaks {
+      is_among(peak, peaks) or any earlier in old open { is_among(peak, earlier.peaks) }
     }
   }
 
@@ -169,6 +230,40 @@ pub spec fn Track.obeys(self, rules: TrackRules) -> Bool {
   every at in 1..@peaks.size {
     (@peaks[at].frequency - @peaks[at - 1].frequency).abs() <= rules.max_jump
       and 1 <= @peaks[at].frame - @peaks[at - 1].frame <= rules.max_gap + 1
+  }
+}
+
+pub spec fn Spectrogram.is_centered_on_signal(self, frame: Int) -> Bool {
+  0 <= frame < @frames.size
+    and 0 <= @plan.framing.sample_at(frame, @plan.framing.size / 2) < @signal_length
+}
+
+// `peaks` returns this very peak, for a frame that's centered on the signal.
+pub spec fn Spectrogram.has_peak(self, peak: Peak, rules: TrackRules) -> Bool {
+  @is_centered_on_signal(peak.frame)
+    and not rules.min_amplitude.is_nan()
+    and @peaks(peak.frame, rules.min_amplitude) returns _
+    and is_among(peak, @peaks(peak.frame, rules.min_amplitude))
+}
+
+pub spec fn Spectrogram.has_peaks_of(self, track: Track, rules: TrackRules) -> Bool {
+  every peak in track.peaks { @has_peak(peak, rules) }
+}
+
+pub spec fn Spectrogram.is_covered_by(self, tracks: [Track], rules: TrackRules) -> Bool {
+  every peak: Peak {
+    if @has_peak(peak, rules) { times_used(tracks, peak.frame, peak.bin) == 1 }
+  }
+}
+
+spec fn is_among(peak: Peak, peaks: [Peak]) -> Bool {
+  any other in peaks { identical(other, peak) }
+}
+
+pub spec fn is_in_order(tracks: [Track]) -> Bool {
+  every at in 1..tracks.size {
+    (before, after) = (tracks[at - 1].peaks[0], tracks[at].peaks[0])
+    (before.frame, before.bin) <= (after.frame, after.bin)
   }
 }
 
