@@ -41,6 +41,7 @@ pub fn Spectrogram.peaks(self, frame: Int, min_amplitude: F64) -> List<Peak> {
   require 0 <= frame < @frames.size, not min_amplitude.is_nan()
 
   claim every peak in result { peak.frame == frame and peak.amplitude >= min_amplitude }
+  claim every peak in result { identical(peak.time, @time(frame)) }
   claim every bin: Int { result.count(peak => peak.bin == bin) <= 1 }
   claim every peak in result {
     @stands_out(frame, peak.bin) and identical(peak, @peak_at(frame, peak.bin))

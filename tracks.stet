@@ -52,6 +52,10 @@ pub fn Spectrogram.tracks(self, rules: TrackRules) -> List<Track> fails RulesErr
     }
   }
 
+  claim if succeeds {
+    every track in result { track.never_runs_backward() }
+  }
+
   // No peak is made up or altered.
   claim if succeeds {
     every track in result { @has_peaks_of(track, rules) }
@@ -69,7 +73,12 @@ pub fn Spectrogram.tracks(self, rules: TrackRules) -> List<Track> fails RulesErr
   if not (rules.max_jump >= 0.0) { fail :bad_max_jump }
   if rules.max_gap < 0 { fail :bad_max_gap }
 
-  long_tracks_in_order(@all_tracks(rules), rules.min_peaks)
+  tracks = @all_tracks(rules)
+  prove every track in tracks { track.never_runs_backward() } by {
+    times_follow_frames(self, track, rules)
+  }
+
+  long_tracks_in_order(tracks, rules.min_peaks)
 }
 
 fn Spectrogram.all_tracks(self, rules: TrackRules) -> List<Track> {
@@ -233,6 +242,10 @@ pub spec fn Track.obeys(self, rules: TrackRules) -> Bool {
   }
 }
 
+pub spec fn Track.never_runs_backward(self) -> Bool {
+  every at in 1..@peaks.size { @peaks[at - 1].time <= @peaks[at].time }
+}
+
 pub spec fn Spectrogram.is_centered_on_signal(self, frame: Int) -> Bool {
   0 <= frame < @frames.size
     and 0 <= @plan.framing.sample_at(frame, @plan.framing.size / 2) < @signal_length
@@ -285,4 +298,26 @@ proof fn peaks_are_new(peaks: [Peak], frame: Int) {
       count_at(peaks, other, bin) <= if other == frame { 1 } else { 0 }
     }
   }
+}
+
+proof fn times_follow_frames(spectrogram: Spectrogram, track: Track, rules: TrackRules) {
+  require track.obeys(rules), spectrogram.has_peaks_of(track, rules)
+
+  claim track.never_runs_backward()
+
+  prove every peak in track.peaks { identical(peak.time, spectrogram.time(peak.frame)) }
+  prove every at in 1..track.peaks.size { track.peaks[at - 1].time <= track.peaks[at].time } by {
+    later_frames_are_later(spectrogram, track.peaks[at - 1].frame, track.peaks[at].frame)
+  }
+}
+
+proof fn later_frames_are_later(spectrogram: Spectrogram, earlier: Int, later: Int) {
+  require spectrogram.is_centered_on_signal(earlier), spectrogram.is_centered_on_signal(later)
+  require earlier < later
+
+  claim spectrogram.time(earlier) <= spectrogram.time(later)
+
+  spec framing = spectrogram.plan.framing
+  prove 0 <= framing.center(earlier) < framing.center(later) < spectrogram.signal_length
+  prove F64(framing.center(earlier)) <= F64(framing.center(later))
 }

@@ -123,6 +123,55 @@ test "in noise, each peak is in exactly one track, and every step is allowed" (
   }
 }
 
+// Links peaks as NOTES.md says, by trying every pair of a track and a peak in order.
+fn slow_tracks(spectrogram: Spectrogram, rules: TrackRules) -> List<List<Peak>> {
+  var tracks = List<List<Peak>>()
+  for frame in 0..spectrogram.frames.size {
+    duration = F64(spectrogram.signal_length) / spectrogram.plan.sample_rate
+    if not (0.0 <= spectrogram.time(frame) < duration) { continue }
+
+    var free = spectrogram.peaks(frame, rules.min_amplitude)
+    ends = tracks.map(track => track[track.size - 1])
+    var pairs = List<(Int, Peak)>()
+    for at, end in ends {
+      for peak in free {
+        is_near = (peak.frequency - end.frequency).abs() <= rules.max_jump
+        if is_near and frame - end.frame <= rules.max_gap + 1 { pairs.push((at, peak)) }
+      }
+    }
+
+    pairs.sort_by(((at, peak)) => {
+      (from, to) = (ends[at].frequency, peak.frequency)
+      (ends[at].frame != frame - 1, (to - from).abs(), min(from, to))
+    })
+
+    for (at, peak) in pairs {
+      if free.has(peak) and tracks[at].last() == ends[at] {
+        tracks[at].push(peak)
+        free.retain(other => other != peak)
+      }
+    }
+
+    for peak in free { tracks.push([peak]) }
+  }
+
+  tracks.filter(track => track.size >= rules.min_peaks)
+}
+
+test "tracks agree with trying every pair, through gaps and a mute" (
+  length: u8,
+  seed: u8,
+  max_jump: Few,
+  max_gap: Few,
+  min_peaks: Few,
+  muted_second: Few,
+) {
+  var spectrogram = Plan(32.0, 32, 8).analyze(noise(64 + Int(length), seed))
+  spectrogram.mute(Region { start: F64(muted_second), end: F64(muted_second) + 0.25 })
+  rules = TrackRules { min_amplitude: 0.2, max_jump: F64(max_jump), max_gap, min_peaks }
+  expect spectrogram.tracks(rules).map(track => track.peaks) == slow_tracks(spectrogram, rules)
+}
+
 fn analyze_sensor(signal: [F64], window: Window = :hann) -> Spectrogram {
   Plan(8000.0, 512, 128, window).analyze(signal)
 }
