@@ -38,6 +38,7 @@ pub fn Spectrogram.mute(edit self, muted: Region) fails BadRegion {
 
   if not muted.is_valid() { fail BadRegion {} }
 
+  is_in_band = List.filled_by(@plan.bin_count(), bin => muted.touches(@bin_extent(bin)))
   for frame in 0..@frames.size {
     invariant @has_shape_of(old self)
     invariant every done in 0..frame {
@@ -49,7 +50,7 @@ pub fn Spectrogram.mute(edit self, muted: Region) fails BadRegion {
     if not muted.touches(@frame_extent(frame)) { continue }
 
     @frames[frame] = List.filled_by(@frames[frame].size, bin => {
-      if muted.touches(@extent(frame, bin)) { Complex {} } else { @frames[frame][bin] }
+      if is_in_band[bin] { Complex {} } else { @frames[frame][bin] }
     })
   }
 }
@@ -127,8 +128,12 @@ pub fn Spectrogram.cell(self, frame: Int, bin: Int) -> Cell {
 
 // The region that a cell stands for, which reaches halfway to its neighbors.
 pub fn Spectrogram.extent(self, frame: Int, bin: Int) -> Region {
+  band = @bin_extent(bin)
+  Region { ..@frame_extent(frame), low: band.low, high: band.high }
+}
+
+fn Spectrogram.bin_extent(self, bin: Int) -> Region {
   Region {
-    ..@frame_extent(frame),
     low: @plan.hertz_at(half_bins: max(2 * bin - 1, 0)),
     high: @plan.hertz_at(half_bins: min(2 * bin + 1, @plan.framing.size)),
   }

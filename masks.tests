@@ -89,6 +89,18 @@ test "a cell's amplitude is its tone's, even in the first and last bins" {
   expect spectrogram.cell(6, bin).amplitude.is_near(0.7, 1e-12)
 }
 
+test "an odd size's last bin lies below half the sample rate, so it has a mirror image" {
+  spectrogram = Plan(9.0, 9, 9, :rectangular).analyze(tone(27, 9.0, 4.0, 0.7))
+  expect spectrogram.cell(1, 4).amplitude.is_near(0.7, 1e-12)
+}
+
+test "a cell has its bin's frequency, and its frame's time or else the nearest sample's" {
+  spectrogram = analyze_at_800(noise(41, 1))
+  cells = List.filled_by(spectrogram.frames.size, frame => spectrogram.cell(frame, 5 * frame))
+  expect cells.map(cell => cell.time) == [0.0, 0.0, 0.02, 0.04, 0.05, 0.05]
+  expect cells.map(cell => cell.frequency) == [0.0, 62.5, 125.0, 187.5, 250.0, 312.5]
+}
+
 test "a mask with a bad gain changes nothing" {
   bad = each(-0.1, 1.1, F64.nan())
   original = analyze_at_800(noise(80, 1))

@@ -51,6 +51,30 @@ test "a custom window with little taper finds a tone between bins at its full st
   }
 }
 
+type Shape = triangle | welch | flat_top | slow_decay | fast_decay | zero_padded
+
+fn Shape.weight(self, place: F64) -> F64 {
+  match self {
+    :triangle => min(place, 1.0 - place)
+    :welch => place * (1.0 - place)
+    :flat_top => 0.2811 - 0.5209 * (tau * place).cos() + 0.198 * (2.0 * tau * place).cos()
+    :slow_decay => (-place).exp()
+    :fast_decay => (-4.0 * place).exp()
+    :zero_padded => if place < 0.8 { 1.0 } else { 0.0 }
+  }
+}
+
+test "the other usual custom windows find a tone between bins too" {
+  shape = each(Shape.all)
+  plan = plan_with(:custom(List.filled_by(256, n => shape.weight(F64(n) / 256.0))))
+  for frequency in [60.5, 60.33, 60.05, 60.0, 59.8] {
+    peaks = plan.analyze(tone(256, 256.0, frequency)).peaks(whole_frame, 0.5)
+    expect peaks.size == 1
+    expect peaks[0].amplitude.is_near(1.0, 0.01)
+    expect peaks[0].frequency.is_near(frequency, 0.02)
+  }
+}
+
 test "a tone that glides four bins in a frame is found at its middle" {
   frequency = each(60.0, 60.2, 60.5)
   signal = List.filled_by(256, n => {

@@ -39,36 +39,35 @@ pub fn Refiner.new(weights: [F64]) -> Refiner {
   })
 
   responses = offsets.map(offset => response(weights, offset))
-  fits: [Fit; 2] = if has_null_beside_peak(responses) {
-    [:coefficients, :magnitudes]
-  } else {
-    [:magnitudes, :coefficients]
+  if has_null_beside_peak(responses)
+      and calibrate(:coefficients, offsets, responses) is some(refiner) {
+    return refiner
   }
 
-  for fit in fits {
-    if calibrate(fit, offsets, responses) is some(known) { return Refiner { fit, known } }
-  }
+  if calibrate(:magnitudes, offsets, responses) is some(refiner) { return refiner }
 
-  // Neither table can be read backward, so the parabola's estimate stands.
+  // The table can't be read backward, so the parabola's estimate stands.
   gain = responses[0][1].magnitude()
   known = offsets.map(offset => KnownTone { offset, estimate: offset, gain })
   Refiner { fit: :magnitudes, known }
 }
 
 // Takes three bins and their magnitudes, of which the middle one is the largest.
-pub fn Refiner.refine(self, bins: [Complex; 3], magnitudes: [F64; 3]) -> Refined {
+pub inline fn Refiner.refine(self, bins: [Complex; 3], magnitudes: [F64; 3]) -> Refined {
   top = @fit.top(bins, magnitudes)
-  estimate = min(top.estimate.abs(), @known[steps].estimate)
+  estimate = top.estimate.abs()
   at = @known[1..steps].partition_point(tone => tone.estimate <= estimate)
   (left, right) = (@known[at], @known[at + 1])
-  share = (estimate - left.estimate) / (right.estimate - left.estimate)
+
+  // Bins that aren't a lone tone's can give an estimate beyond the table's last.
+  share = (min(estimate, right.estimate) - left.estimate) / (right.estimate - left.estimate)
   Refined {
     offset: (left.offset + share * (right.offset - left.offset)).copysign(top.estimate),
     amplitude: top.height / (left.gain + share * (right.gain - left.gain)),
   }
 }
 
-fn Fit.top(self, bins: [Complex; 3], magnitudes: [F64; 3]) -> Top {
+inline fn Fit.top(self, bins: [Complex; 3], magnitudes: [F64; 3]) -> Top {
   match self {
     :magnitudes => Top {
       estimate: first_estimate(magnitudes[0], magnitudes[1], magnitudes[2]),
@@ -106,7 +105,7 @@ fn has_null_beside_peak(responses: [[Complex; 3]]) -> Bool {
 }
 
 // Returns none if a tone has no one clear peak, or if two tones would get the same estimate.
-fn calibrate(fit: Fit, offsets: [F64], responses: [[Complex; 3]]) -> List<KnownTone>? {
+fn calibrate(fit: Fit, offsets: [F64], responses: [[Complex; 3]]) -> Refiner? {
   var known = List<KnownTone>()
   for at, bins in responses {
     (below, middle, above) = (bins[0].magnitude(), bins[1].magnitude(), bins[2].magnitude())
@@ -117,7 +116,7 @@ fn calibrate(fit: Fit, offsets: [F64], responses: [[Complex; 3]]) -> List<KnownT
     known.push(KnownTone { offset: offsets[at], estimate, gain: height })
   }
 
-  known
+  Refiner { fit, known }
 }
 
 // What a tone of amplitude 1 gives three bins in a row, if it's `offset` bins above the middle one.
