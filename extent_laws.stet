@@ -32,7 +32,6 @@ pub proof fn neighbors_meet(spectrogram: Spectrogram, frame: Int, bin: Int) {
 
   spec framing = spectrogram.plan.framing
   spec edge = 2 * framing.center(frame) - framing.hop
-  prove edge == 2 * framing.center(frame - 1) + framing.hop
   times_rise(spectrogram, edge, edge)
   if bin > 0 { hertz_rise(spectrogram.plan, 2 * bin - 1, 2 * bin - 1) }
 }
@@ -70,7 +69,6 @@ pub proof fn edges_lie_halfway(spectrogram: Spectrogram, frame: Int, bin: Int) {
   }
 
   if bin > 0 { hertz_are_accurate(plan, 2 * bin - 1) }
-  prove centers == 2 * plan.framing.center(frame) - plan.framing.hop
   if 0 < centers < 2 * (spectrogram.signal_length - 1) { times_are_accurate(spectrogram, centers) }
 }
 

@@ -40,7 +40,6 @@ pub fn Spectrogram.mute(edit self, muted: Region) fails BadRegion {
 
   is_in_band = List.filled_by(@plan.bin_count(), bin => muted.touches(@bin_extent(bin)))
   for frame in 0..@frames.size {
-    invariant @has_shape_of(old self)
     invariant every done in 0..frame {
       every bin, value in @frames[done] {
         identical(value, (old self).after_muting(muted, done, bin))
@@ -89,11 +88,7 @@ pub fn Spectrogram.apply_mask(edit self, gain_of: fn(Cell) -> F64) fails BadGain
     gains.push(row)
   }
 
-  for frame, edit bins in @frames {
-    invariant every done in 0..frame { is_scaled(@frames[done], (old @frames)[done], gains[done]) }
-
-    scale(edit bins, gains[frame])
-  }
+  for frame, edit bins in @frames { scale(edit bins, gains[frame]) }
 }
 
 fn scale(edit bins: List<Complex>, gains: [F64]) {

@@ -108,6 +108,5 @@ pub proof fn every_sample_has_weight(framing: Framing, weights: [F64], length: S
   } by {
     spec frame = distance / framing.hop - at / framing.hop
     prove sample - framing.start(frame) == at
-    prove frame < framing.frame_count(length)
   }
 }

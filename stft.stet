@@ -158,17 +158,12 @@ pub fn Plan.analyze(self, signal: [F64]) -> Spectrogram fails BadSample {
   var tapered = List.filled(@framing.size, 0.0), scratch = @fft.scratch()
   for frame in 0..@framing.frame_count(signal.size) {
     invariant frames.size == frame and tapered.size == @framing.size
-    invariant every bins in frames { bins.size == @bin_count() }
-    invariant every done, bins in frames {
-      @fft.transforms(@tapered_frame(signal, levels, done), bins)
-    }
 
     @taper(signal, levels, frame, edit tapered)
     var bins = List.filled(@bin_count(), Complex {})
     spec before = scratch
     @fft.forward(tapered, edit bins, edit scratch)
-    prove identical(bins, @fft.bins_of(tapered, before))
-    prove @fft.transforms(tapered, bins)
+    prove identical(bins, @fft.bins_of(tapered, before))  // `transforms` needs this witness.
     baselines.push(Baseline(bins, @last_constant_bin))
     frames.push(bins)
   }
@@ -248,15 +243,9 @@ pub fn Spectrogram.rebuild(self) -> List<F64> {
   spec var inverted: [List<F64>] = []
   for frame, bins in @frames {
     invariant inverted.size == frame and signal.size == @signal_length
-    invariant tapered.size == @plan.framing.size
-    invariant every done, piece in inverted { @plan.fft.inverts(@frames[done], piece) }
     invariant @plan.adds_up_to(inverted, signal)
 
-    spec before = scratch
-    spec stale = tapered
     @plan.fft.inverse(bins, edit tapered, edit scratch)
-    prove identical(tapered, @plan.fft.samples_of(bins, stale, before))
-    prove @plan.fft.inverts(bins, tapered)
     @plan.add_piece(frame, tapered, edit signal)
     spec inverted = inverted + [tapered]
   }
@@ -286,6 +275,7 @@ spec fn Plan.adds_up_to(self, pieces: [List<F64>], signal: [F64]) -> Bool {
   every sample, value in signal { identical(value, @total_at(pieces, sample)) }
 }
 
+// Pieces are added in order, since a sum of floats depends on that.
 spec fn Plan.total_at(self, pieces: [List<F64>], sample: Int) -> F64 {
   if pieces.size == 0 { return 0.0 }
 

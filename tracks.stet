@@ -81,6 +81,7 @@ pub fn Spectrogram.tracks(self, rules: TrackRules) -> List<Track> fails RulesErr
   long_tracks_in_order(tracks, rules.min_peaks)
 }
 
+// Returns the tracks of any length, in no particular order.
 fn Spectrogram.all_tracks(self, rules: TrackRules) -> List<Track> {
   require rules.max_gap >= 0
 
@@ -305,7 +306,6 @@ proof fn times_follow_frames(spectrogram: Spectrogram, track: Track, rules: Trac
 
   claim track.never_runs_backward()
 
-  prove every peak in track.peaks { identical(peak.time, spectrogram.time(peak.frame)) }
   prove every at in 1..track.peaks.size { track.peaks[at - 1].time <= track.peaks[at].time } by {
     later_frames_are_later(spectrogram, track.peaks[at - 1].frame, track.peaks[at].frame)
   }

@@ -28,7 +28,8 @@ pub fn Framing.overlap(self, frame: Int, length: Size) -> (Int, Int) {
 
 // The other claims take the frames' places from these functions, so this pins them down.
 pub proof fn frames_follow_the_signal(framing: Framing, length: Size, frame: Int) {
-  require frame < Int.max_value()
+  // This reaches far beyond both ends of the longest signal.
+  require (frame * framing.hop).abs() <= 1 << 60
 
   spec start = framing.start(frame)
   claim framing.center(frame) % framing.hop == 0

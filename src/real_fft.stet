@@ -86,6 +86,7 @@ pub spec fn RealFft.transforms(self, samples: [F64], bins: [Complex]) -> Bool {
   }
 }
 
+// A claim can't call a function that edits its arguments, so it calls this or `samples_of`.
 pub fn RealFft.bins_of(self, samples: [F64], take scratch: Scratch) -> List<Complex> {
   var bins = List.filled(@size / 2 + 1, Complex {})
   @forward(samples, edit bins, edit scratch)
