@@ -1,7 +1,8 @@
 # Notes
 
 ## Open questions
-None.
+- Rule 6 doesn't hold within two bins of 0 Hz or of half the sample rate, where a tone merges with its mirror image. Should peaks there be left out? For now they're reported, and the README warns of them.
+- Nor does it hold under a custom window that gives a tone no one clear peak. Should `peaks` and `tracks` refuse such a window? For now they give rough answers, since it can still rebuild a signal.
 
 ## Rules that must always hold
 1. A window and hop that would lose any sample of my signal are refused.
@@ -19,6 +20,7 @@ None.
 - Frames are centered on multiples of the hop. Every frame that touches the signal is kept, so the first few can have negative times. An empty signal has no frames.
 - To a mute or a mask, a frame that's centered outside the signal lies at the nearest sample. Tracks leave such frames out.
 - A region that's backward or has a NaN is refused. One that lies outside the signal mutes nothing.
+- A region's side that lies exactly halfway between two cells mutes both. The last bin reaches to exactly half the sample rate, even if the size is odd.
 - The first and last bins are never peaks. Nor is a bin that an offset can fill, if the unedited bins fell all the way to it from 0 Hz.
 - In finding peaks, two bins count as equal if they differ by no more than one part in ten million, or 1e-14 of the frame's unedited bin 0. So a lone click away from the signal's ends has no peaks, and nor has the rounding of an offset.
 - A track takes the nearest frequency, with no regard to its slope, so two that cross may swap, or one may end and start again.

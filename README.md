@@ -57,6 +57,22 @@ Sizes and hops are in samples, times in seconds and frequencies in hertz. Amplit
 
 With a size of 1,024 and a hop of 256, analyzing, rebuilding or tracking a tone through ten minutes of 48 kHz sound each take about a second or less (bench/main.stet).
 
+## How closely a steady tone is measured
+Near 0 Hz and half the sample rate, a tone meets its own mirror image. These are the largest errors in a lone tone's frequency, in bins, and in its amplitude, by its distance from the nearer end. They're for frames that the tone fills.
+
+| Window | From 2 bins | From 5 bins | From 20 bins |
+|-|-|-|-|
+| Rectangular, or a custom Tukey | 0.08, 7% | 0.03, 2.1% | 0.009, 0.6% |
+| Sine | 0.012, 2% | 0.0012, 0.4% | 0.0002, 0.04% |
+| Hamming | 0.015, 0.6% | 0.008, 0.4% | 0.003, 0.12% |
+| Hann | 0.012, 0.4% | 0.0006, 0.03% | 0.00003, 0.005% |
+| Blackman | 0.003, 0.08% | 0.0003, 0.012% | 0.00002, 0.004% |
+| Blackman-Harris | 0.02, 0.12% | 0.00005, 0.004% | 0.00002, 0.004% |
+
+- **White noise** whose root mean square is a share `r` of the amplitude adds up to about `12 * r / sqrt(size)` to each: that many bins, and that share of the amplitude. It's tested up to `r = 0.05`.
+- **Within two bins of either end,** a tone can be missed, or be off by most of a bin and a fifth of its amplitude or more. Use a larger `size`.
+- **Other custom windows** are calibrated from their weights, and the usual ones are within 0.02 of a bin and 1% in the middle of the range. One that doesn't give a tone one clear peak can't be calibrated. It still rebuilds, but its peaks are only rough.
+
 ## Signals with an offset
 You needn't subtract a sensor's resting level. Under the rectangular, Hamming, Hann, Blackman and Blackman-Harris windows, a constant has no track of its own, and adding one leaves the peaks five or more bins above 0 Hz as they were, within rounding. That holds in every frame, for a signal of any length, and after a mute or a mask. Rounding grows with the offset, and shows first in faint peaks that barely rise above their neighbors.
 
@@ -67,20 +83,23 @@ You needn't subtract a sensor's resting level. Under the rectangular, Hamming, H
 - **The sine window** spreads an offset over all bins: about 2% of it at bin 5, 0.5% at bin 10, and a quarter as much at each doubling. That can bend or hide weak tones and give false tracks. **A custom window** spreads it as its own transform does, and has no such promise either. With these, subtract the offset first.
 
 ## What's proved, and what's tested
-These are proved for every input, for calls that return:
-- A plan that's accepted gives every sample of every signal a weight of at least 0.00001 in some frame.
-- A rebuilt signal has exactly the original's length, even after a mute.
-- Muting zeroes exactly the cells whose extent touches the region. Working out those extents is only tested.
-- A mute that's refused changes nothing.
-- Each peak joins at most one track, and only once.
-- Each step of a track goes to a later frame, jumps at most `max_jump` and skips at most `max_gap` frames.
+These are proved for every input, for calls that return. The laws that span calls are in proved.stet and extent_laws.stet.
+- **Plans.** A plan is accepted exactly if its arguments are valid, every sample gets a weight of at least 0.00001 in some frame, and the weights add up to that much. It's made from the size, hop and window that you passed. Working out a window's weights is only tested.
+- **Analyzing.** Every frame that touches the signal is kept, and is what the FFT gives for the samples there times the window. So every sample goes into some frame with a weight of at least 0.00001. The FFT itself, and the level that frames see past the ends, are only tested.
+- **Rebuilding.** The signal has exactly the original's length, even after an edit. Each sample is the sum of the inverse FFTs of all the frames that cover it, each in its place and times its inverse weight. That this undoes the analysis is only tested.
+- **Muting** zeroes exactly the cells whose extent touches the region, and leaves the others as they were. It's refused exactly if the region is backward or has a NaN, and then changes nothing.
+- **Extents** cover the signal from its first sample to its last and from 0 Hz to half the sample rate, and reach no farther. Each holds its cell's own time and frequency. Neighbors meet with no gap, and inside the signal that's halfway between their centers, within rounding. This is proved for sample rates from 1e-30 to 1e30.
+- **A mask** is accepted exactly if every gain is from 0 to 1. Then each cell is multiplied by its own gain, and otherwise nothing changes. This covers a mask whose gain depends only on its cell. The amplitude that it's shown, and where in the extent its time and frequency lie, are only tested.
+- **A frame's peaks** are exactly its bins that stand above their neighbors and reach `min_amplitude`, apart from an offset's own. Each comes once, with its frame's time. What counts as a tie or as an offset's bin, and the refined frequency and amplitude, are only tested.
+- **Tracks** hold only peaks that `peaks` returns for frames centered on the signal, unaltered. Each of those peaks joins exactly one track, once, and a track is left out only if it has fewer than `min_peaks`. Tracks come in the order that they start.
+- **Each step of a track** goes to a later frame and no earlier time, jumps at most `max_jump` and skips at most `max_gap` frames. That peaks are linked at all, and which ones, is only tested.
 
 These are only tested:
-- The coefficients match the Fourier transform's definition, and a window and hop that lose nothing are accepted.
-- An unedited signal comes back, with its offset, within 1e-14 of its scale when named windows overlap by half or more, and within 1e-9 at the faintest weight that's accepted.
-- A mask scales the right cells, or changes nothing if it's refused. Muted tones vanish from the rebuilt signal.
-- Under the Hann window, a lone steady tone in the middle of the range is found to within 0.0001 of a bin and 0.01% of its amplitude.
+- The coefficients match the Fourier transform's definition, whatever the FFT's working memory held before.
+- An unedited signal comes back, with its offset, within 1e-14 of its scale when named windows overlap by half or more, and within 1e-9 at the faintest weight that's accepted. Uneven and negative weights rebuild too.
+- Muted tones vanish from the rebuilt signal.
+- A steady tone has its own frequency and strength, with noise and near both ends of the range, within the limits above.
 - A constant offset has no peaks and leaves those of tones alone, within the limits above.
-- The closest track and peak are linked first, and no peak is left out unless its track is too short.
+- The closest track and peak are linked first, through gaps too. Tracks are compared with those of a slow version that tries every pair.
 
 Indexes and integer arithmetic are checked at run time. Passing `cell` or `peaks` a frame or a bin that doesn't exist panics, as does a NaN for `peaks`.
