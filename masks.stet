@@ -27,7 +27,7 @@ BadGain is Shown {
 
 // Zeroes each cell that the region touches. In the rebuilt signal, its edges fade over one frame.
 pub fn Spectrogram.mute(edit self, muted: Region) fails BadRegion {
-  claim succeeds == muted.is_valid()
+  claim succeeds == (muted.start <= muted.end and muted.low <= muted.high)
   claim if fails { identical(self, old self) }
   claim @has_shape_of(old self)
   claim if succeeds {
