@@ -4,7 +4,6 @@
 // when a glide widens the peak, but it has a bias that depends on the window. A table of what the
 // parabola says for known tones takes the bias out.
 
-import arrays
 import ./complex { Complex }
 
 // Tones from 0 to half a bin above a bin's center, in order of both `offset` and `estimate`.
@@ -121,12 +120,15 @@ fn calibrate(fit: Fit, offsets: [F64], responses: [[Complex; 3]]) -> Refiner? {
 
 // What a tone of amplitude 1 gives three bins in a row, if it's `offset` bins above the middle one.
 fn response(weights: [F64], offset: F64) -> [Complex; 3] {
-  arrays.map([offset + 1.0, offset, offset - 1.0], distance => {
-    rotation = Complex.from_turns(distance / F64(weights.size))
-    var sum = Complex {}
-    for weight in reverse weights { sum = sum * rotation + Complex { re: weight } }
-    sum / 2.0
-  })
+  [gain_at(weights, offset + 1.0), gain_at(weights, offset), gain_at(weights, offset - 1.0)]
+}
+
+// What a tone of amplitude 1 gives the bin that's `distance` bins below it.
+fn gain_at(weights: [F64], distance: F64) -> Complex {
+  rotation = Complex.from_turns(distance / F64(weights.size))
+  var sum = Complex {}
+  for weight in reverse weights { sum = sum * rotation + Complex { re: weight } }
+  sum / 2.0
 }
 
 // Fourth roots make a peak about as round as the usual logarithms do, and can take a muted bin's 0.
