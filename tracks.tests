@@ -238,3 +238,21 @@ test "muting an offset uncovers a tone right beside it" {
   spectrogram.mute(Region { high: 20.0 })
   expect spectrogram.peaks(9, 0.05).map(peak => peak.bin) == [2]
 }
+
+test "muting a loud tone leaves no tracks at the band's edges" {
+  var spectrogram = analyze_sensor(sensor(0.0, [445.0], 10.0))
+  spectrogram.mute(Region { low: 413.0, high: 477.0 })
+  expect spectrogram.tracks(sensor_rules).size == 0
+}
+
+test "muting a slow rumble leaves no track above it" {
+  var spectrogram = analyze_sensor(sensor(each(0.0, 9.81), [5.0], 10.0))
+  spectrogram.mute(Region { high: 20.0 })
+  expect spectrogram.tracks(sensor_rules).size == 0
+}
+
+test "muting part of an offset leaves no track under the sine window either" {
+  var spectrogram = analyze_sensor(sensor(9.81, []), :sine)
+  spectrogram.mute(Region { high: each(5.0, 20.0) })
+  expect spectrogram.tracks(sensor_rules).size == 0
+}
