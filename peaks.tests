@@ -1,5 +1,5 @@
 import math { tau }
-import ./src/models { cosine_windows, noise, sensor, tone, tukey }
+import ./src/models { cosine_windows, named_windows, noise, sensor, tone, tukey }
 
 // Bins are 1 Hz apart, and this frame lies wholly on a signal of 256 samples.
 const whole_frame = 3
@@ -247,4 +247,47 @@ test "a constant has no peaks in any bin, however it's edited" (
 test "a tone in a bin that an offset would fill is still a peak" {
   spectrogram = plan_with(:blackman_harris).analyze(tone(256, 256.0, 3.0))
   expect spectrogram.peaks(whole_frame, 0.5).map(peak => peak.bin) == [3]
+}
+
+// The peaks after the changes are those from before them, less any whose own cell was muted.
+fn expect_only_muted_peaks_go(signal: [F64], size: Size, changes: [Change?], from_bin: Int) {
+  for window in named_windows + [tukey(size, 0.5)] {
+    original = Plan(F64(size), size, size / 4, window).analyze(signal)
+    var edited = copy original
+    for change in changes {
+      if change is some(made) { made.apply(edit edited) }
+    }
+
+    for frame, bins in edited.frames {
+      before = original.peaks(frame, 0.0).map(peak => peak.bin).filter(bin => bin >= from_bin)
+      after = edited.peaks(frame, 0.0).map(peak => peak.bin).filter(bin => bin >= from_bin)
+      expect after == before.filter(bin => bins[bin] != Complex {})
+    }
+  }
+}
+
+test "from bin 5 up, edits add no peak, and remove only those that they mute" (
+  size: FrameSize,
+  length: Length,
+  sound: Sound,
+  offset: Hundredths,
+  changes: [Change?; 3],
+) {
+  signal = sound.samples(length, size).map(sample => sample + F64(offset) / 100.0)
+  expect_only_muted_peaks_go(signal, size, changes, from_bin: 5)
+}
+
+// In hundredths of a bin. These all lie below any tone that muting an offset could uncover.
+type Rumble = Int where 0 <= it <= 140
+
+test "nor do they add a peak in any bin above an offset or a rumble" (
+  size: FrameSize,
+  length: Length,
+  rumble: Rumble,
+  offset: Hundredths?,
+  changes: [Change?; 3],
+) {
+  signal = tone(length, F64(size), F64(rumble) / 100.0)
+  raised = signal.map(sample => sample + F64(offset else 0) / 100.0)
+  expect_only_muted_peaks_go(raised, size, changes, from_bin: 0)
 }
