@@ -12,6 +12,7 @@
 5. No track jumps farther than I allow, and none runs backward in time.
 6. A steady tone is reported at its own frequency and strength, even if it falls between two bins.
 7. A constant offset has no track of its own, and leaves my peaks from five bins above 0 Hz as they were, within rounding. That holds in every frame, at any length and after a mute, under every named window but the sine.
+8. A mute or a mask makes up no peak. It can only uncover a tone that an offset hid, below bin 5.
 
 ## Other rules
 - A sample that's NaN, or beyond 1e250 either way, is refused by its index, so that no sum overflows.
@@ -21,7 +22,7 @@
 - To a mute or a mask, a frame that's centered outside the signal lies at the nearest sample. Tracks leave such frames out.
 - A region that's backward or has a NaN is refused. One that lies outside the signal mutes nothing.
 - A region's side that lies exactly halfway between two cells mutes both. The last bin reaches to exactly half the sample rate, even if the size is odd.
-- The first and last bins are never peaks. Nor is a bin that an offset can fill, if the unedited bins fell all the way to it from 0 Hz.
+- The first and last bins are never peaks.
 - In finding peaks, two bins count as equal if they differ by no more than one part in ten million, or 1e-14 of the frame's unedited bin 0. So a lone click away from the signal's ends has no peaks, and nor has the rounding of an offset.
 - A track takes the nearest frequency, with no regard to its slope, so two that cross may swap, or one may end and start again.
 - A gap allows no larger jump: `max_jump` limits each step, however many frames it spans.

@@ -53,7 +53,7 @@ Sizes and hops are in samples, times in seconds and frequencies in hertz. Amplit
 - Use a hop of a quarter of the size, or at most half if you edit. A longer one can rebuild an unedited signal, but it magnifies edits where frames meet.
 - A mute fades in and out over one frame, so to silence a stretch fully, widen it by half a frame on each side. A tone fills two bins on each side of it, so widen the band too.
 - Within half a frame of a tone's start or end, or the signal's, it reads weaker and its frequency is rougher.
-- Any size works. One with a prime factor above 5 is several times slower. The whole transform is held in memory, at about `8 * size / hop` bytes a sample.
+- Any size works. One with a prime factor above 5 is several times slower. The whole transform is held in memory, at about `9 * size / hop` bytes a sample.
 
 With a size of 1,024 and a hop of 256, analyzing, rebuilding or tracking a tone through ten minutes of 48 kHz sound each take about a second or less (bench/main.stet).
 
@@ -73,6 +73,12 @@ Near 0 Hz and half the sample rate, a tone meets its own mirror image. These are
 - **Within two bins of either end,** a tone can be missed, or be off by most of a bin and a fifth of its amplitude or more. Use a larger `size`.
 - **Other custom windows** are calibrated from their weights, and the usual ones are within 0.02 of a bin and 1% in the middle of the range. One that doesn't give a tone one clear peak can't be calibrated. It still rebuilds, but its peaks are only rough.
 
+## Peaks after a mute or a mask
+Peaks are located before any edit, and measured after it. So a muted tone leaves no track at the edge of the band, and a peak goes when its own cell is muted or falls below `min_amplitude`.
+
+- A weak tone that had no peak beside a loud one doesn't get one when you mute the loud one. To look for it, rebuild the signal and analyze that.
+- Muting an offset does uncover a tone in the next bin, in frames that lie wholly on the signal. That's bin 2 under Hamming and Hann, 3 under Blackman and 4 under Blackman-Harris.
+
 ## Signals with an offset
 You needn't subtract a sensor's resting level. Under the rectangular, Hamming, Hann, Blackman and Blackman-Harris windows, a constant has no track of its own, and adding one leaves the peaks five or more bins above 0 Hz as they were, within rounding. That holds in every frame, for a signal of any length, and after a mute or a mask. Rounding grows with the offset, and shows first in faint peaks that barely rise above their neighbors.
 
@@ -90,7 +96,7 @@ These are proved for every input, for calls that return. The laws that span call
 - **Muting** zeroes exactly the cells whose extent touches the region, and leaves the others as they were. It's refused exactly if the region is backward or has a NaN, and then changes nothing.
 - **Extents** cover the signal from its first sample to its last and from 0 Hz to half the sample rate, and reach no farther. Each holds its cell's own time and frequency. Neighbors meet with no gap, and inside the signal that's halfway between their centers, within rounding. This is proved for sample rates from 1e-30 to 1e30.
 - **A mask** is accepted exactly if every gain is from 0 to 1. Then each cell is multiplied by its own gain, and otherwise nothing changes. This covers a mask whose gain depends only on its cell. The amplitude that it's shown, and where in the extent its time and frequency lie, are only tested.
-- **A frame's peaks** are exactly its bins that stand above their neighbors and reach `min_amplitude`, apart from an offset's own. Each comes once, with its frame's time. What counts as a tie or as an offset's bin, and the refined frequency and amplitude, are only tested.
+- **A frame's peaks** are exactly its bins that stood above their neighbors before any edit, aren't muted and reach `min_amplitude`. There can be one more below bin 5, for a tone that an offset hid. Each comes once, with its frame's time. What counts as a tie or as a hidden tone, and the refined frequency and amplitude, are only tested.
 - **Tracks** hold only peaks that `peaks` returns for frames centered on the signal, unaltered. Each of those peaks joins exactly one track, once, and a track is left out only if it has fewer than `min_peaks`. Tracks come in the order that they start.
 - **Each step of a track** goes to a later frame and no earlier time, jumps at most `max_jump` and skips at most `max_gap` frames. That peaks are linked at all, and which ones, is only tested.
 

@@ -6,21 +6,41 @@ part of stft
 // bins. `amplitude` is in the signal's units, so a sine that swings from -3 to 3 has amplitude 3.
 pub data Peak { frame: Int, bin: Int, time: F64, frequency: F64, amplitude: F64 }
 
-// What a frame's constant offset does to its bins. It's measured before any edit, since muting bin
-// 0 doesn't undo it.
+// Where a frame's tones lie. It's measured before any edit, since the first bin that a mute spares
+// on a tone's flank looks just like a tone.
 data Baseline {
-  rounding: F64,   // The most that its rounding adds to any bin.
-  last_bin: Size,  // Bins fall from 0 Hz to here, so only an edit could make one of them a peak.
+  rounding: F64,        // The most that an offset's rounding adds to any bin.
+  is_top: List<Bool>,   // Whether each bin stands above its neighbors.
+  hidden_bin: LowBin?,  // A tone's bin that an offset may overshadow.
 }
 
-fn Baseline.new(bins: [Complex], last_constant_bin: Size) -> Baseline {
-  var last_bin: Size = 0
-  for bin in 1..min(last_constant_bin + 1, bins.size) {
-    if bins[bin].magnitude() > bins[bin - 1].magnitude() { break }
-    last_bin = bin
+fn Baseline.new(bins: [Complex], above_offset: AboveOffset, is_whole: Bool) -> Baseline {
+  claim result.marks_tops_of(bins)
+
+  var baseline = Baseline {
+    rounding: rounding_share * bins[0].magnitude(),
+    is_top: [],
+    hidden_bin: none,
   }
 
-  Baseline { rounding: rounding_share * bins[0].magnitude(), last_bin }
+  magnitudes = bins.map(value => value.magnitude())
+  baseline.is_top = List.filled_by(bins.size, bin => {
+    0 < bin < bins.size - 1
+      and baseline.is_crest(magnitudes[bin - 1], magnitudes[bin], magnitudes[bin + 1])
+  })
+
+  // Where a frame hangs over an end, the kink in a slow swing would pass for a hidden tone.
+  if is_whole and above_offset.has_tone(bins) { baseline.hidden_bin = above_offset.bin }
+  baseline
+}
+
+spec fn Baseline.marks_tops_of(self, bins: [Complex]) -> Bool {
+  @is_top.size == bins.size and every bin, is_top in @is_top {
+    is_top
+      == (0 < bin < bins.size - 1
+        and @is_stronger(bins[bin].magnitude(), bins[bin - 1].magnitude())
+        and not @is_stronger(bins[bin + 1].magnitude(), bins[bin].magnitude()))
+  }
 }
 
 // The transform spreads up to about 1e-15 of bin 0 over the other bins. This leaves a margin.
@@ -34,9 +54,13 @@ fn Baseline.is_stronger(self, magnitude: F64, other: F64) -> Bool {
   magnitude - other > max(tie_share * magnitude, @rounding)
 }
 
-// Returns a frame's peaks of at least `min_amplitude`, from low to high. A peak is a bin that's
-// stronger than the one below and no weaker than the one above, so the first and last bins never
-// are. Bins that differ only by rounding count as equal, and an offset's own bins are skipped.
+fn Baseline.is_crest(self, below: F64, middle: F64, above: F64) -> Bool {
+  @is_stronger(middle, below) and not @is_stronger(above, middle)
+}
+
+// Returns a frame's peaks of at least `min_amplitude`, from low to high. A peak is a bin that was
+// stronger than the one below and no weaker than the one above before any edit, and isn't muted.
+// Bins that differ only by rounding count as equal. Muting an offset can uncover one more.
 pub fn Spectrogram.peaks(self, frame: Int, min_amplitude: F64) -> List<Peak> {
   require 0 <= frame < @frames.size, not min_amplitude.is_nan()
 
@@ -57,7 +81,7 @@ pub fn Spectrogram.peaks(self, frame: Int, min_amplitude: F64) -> List<Peak> {
   bins = @frames[frame]
   magnitudes = bins.map(value => value.magnitude())
   var peaks = List<Peak>()
-  for bin in baseline.last_bin + 1..magnitudes.size - 1 {
+  for bin in 1..magnitudes.size - 1 {
     invariant every other: Int {
       peaks.count(peak => peak.bin == other) <= if other < bin { 1 } else { 0 }
     }
@@ -69,11 +93,13 @@ pub fn Spectrogram.peaks(self, frame: Int, min_amplitude: F64) -> List<Peak> {
     }
 
     (below, middle, above) = (magnitudes[bin - 1], magnitudes[bin], magnitudes[bin + 1])
-    if not baseline.is_stronger(middle, below) or baseline.is_stronger(above, middle) { continue }
+    is_uncovered = baseline.hidden_bin == bin and baseline.is_stronger(middle, below)
+    if not (is_uncovered or (baseline.is_top[bin] and middle > 0.0)) { continue }
 
+    // A mask may have left a neighbor the stronger.
     around = [bins[bin - 1], bins[bin], bins[bin + 1]]
     Refined { offset, amplitude } =
-      @plan.refiner.refine(around, [below, middle, min(above, middle)])
+      @plan.refiner.refine(around, [min(below, middle), middle, min(above, middle)])
     if amplitude >= min_amplitude {
       frequency = (F64(bin) + offset) * @plan.bin_width()
       peaks.push(Peak { frame, bin, time: @time(frame), frequency, amplitude })
@@ -87,9 +113,12 @@ spec fn Spectrogram.stands_out(self, frame: Int, bin: Int) -> Bool {
   require 0 <= frame < @frames.size
 
   (baseline, bins) = (@baselines[frame], @frames[frame])
-  baseline.last_bin < bin < bins.size - 1
+  if not (0 < bin < bins.size - 1) { return false }
+  if baseline.is_top.get(bin) == true and bins[bin].magnitude() > 0.0 { return true }
+
+  bin < 5
+    and baseline.hidden_bin == bin
     and baseline.is_stronger(bins[bin].magnitude(), bins[bin - 1].magnitude())
-    and not baseline.is_stronger(bins[bin + 1].magnitude(), bins[bin].magnitude())
 }
 
 // What the refiner makes of a bin and its two neighbors. Only claims call this.
@@ -100,7 +129,8 @@ fn Spectrogram.peak_at(self, frame: Int, bin: Int) -> Peak {
   (below, middle, above) =
     (bins[bin - 1].magnitude(), bins[bin].magnitude(), bins[bin + 1].magnitude())
   around = [bins[bin - 1], bins[bin], bins[bin + 1]]
-  Refined { offset, amplitude } = @plan.refiner.refine(around, [below, middle, min(above, middle)])
+  Refined { offset, amplitude } =
+    @plan.refiner.refine(around, [min(below, middle), middle, min(above, middle)])
   Peak {
     frame,
     bin,

@@ -291,3 +291,18 @@ test "nor do they add a peak in any bin above an offset or a rumble" (
   raised = signal.map(sample => sample + F64(offset else 0) / 100.0)
   expect_only_muted_peaks_go(raised, size, changes, from_bin: 0)
 }
+
+test "under each cosine window, muting an offset uncovers a tone in the next bin" {
+  (window, bin) =
+    each((Window.hamming, 2), (Window.hann, 2), (Window.blackman, 3), (Window.blackman_harris, 4))
+  signal = tone(256, 256.0, F64(bin) + each(-0.3, 0.0, 0.3)).map(sample => sample - 2048.0)
+  var spectrogram = plan_with(window).analyze(signal)
+  expect spectrogram.peaks(whole_frame, 0.5).is_empty()
+  spectrogram.mute(Region { high: F64(bin - 1) })
+  expect spectrogram.peaks(whole_frame, 0.5).map(peak => peak.bin) == [bin]
+}
+
+test "a tone that's muted along with an offset isn't uncovered in the next bin" {
+  signal = tone(100, 32.0, each(1.0, 1.2, 1.4)).map(sample => sample + 100.0)
+  expect_only_muted_peaks_go(signal, 32, [Change.mute_band(0, 1)], from_bin: 0)
+}

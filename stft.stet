@@ -7,6 +7,7 @@ pub module
 part extent_laws, masks, peaks, tracks
 
 import math
+import ./src/above_offset { AboveOffset, LowBin }
 import ./src/complex
 import ./src/framing { Framing }
 import ./src/level { resting_level }
@@ -47,7 +48,7 @@ pub type Plan {
   framing: Framing,
   weights: List<F64>,
   weight_sum: F64,
-  last_constant_bin: Size,
+  above_offset: AboveOffset,
   inverse_weights: List<F64>,
   fft: RealFft,
   refiner: Refiner,
@@ -88,7 +89,7 @@ pub fn Plan.new(sample_rate: F64, size: Int, hop: Int, window: Window = :hann) -
     framing: Framing { size, hop },
     weights,
     weight_sum,
-    last_constant_bin: windows.last_constant_bin(window),
+    above_offset: AboveOffset(window, weights),
     inverse_weights,
     fft: RealFft(size),
     refiner: Refiner(weights),
@@ -112,7 +113,7 @@ pub spec fn Plan.is_for(self, size: Int, hop: Int, window: Window) -> Bool {
     and @framing.hop == hop
     and identical(@weights, weights_of(window, size))
     and identical(@weight_sum, math.sum(@weights))
-    and @last_constant_bin == windows.last_constant_bin(window)
+    and identical(@above_offset, AboveOffset(window, @weights))
     and identical(@inverse_weights, inverse_weights_of(@weights, hop))
     and identical(@fft, RealFft(size))
     and identical(@refiner, Refiner(@weights))
@@ -164,7 +165,7 @@ pub fn Plan.analyze(self, signal: [F64]) -> Spectrogram fails BadSample {
     spec before = scratch
     @fft.forward(tapered, edit bins, edit scratch)
     prove identical(bins, @fft.bins_of(tapered, before))  // `transforms` needs this witness.
-    baselines.push(Baseline(bins, @last_constant_bin))
+    baselines.push(Baseline(bins, @above_offset, @framing.is_whole(frame, signal.size)))
     frames.push(bins)
   }
 
@@ -211,6 +212,7 @@ pub spec fn Spectrogram.is_analysis_of(self, signal: [F64], plan: Plan) -> Bool 
   identical(@plan, plan)
     and @signal_length == signal.size
     and every frame, bins in @frames { plan.fft.transforms(plan.input_of(signal, frame), bins) }
+    and every frame, bins in @frames { @baselines[frame].marks_tops_of(bins) }
 }
 
 pub fn Plan.bin_count(self) -> Size { @framing.size / 2 + 1 }
