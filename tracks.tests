@@ -265,3 +265,19 @@ test "muting part of an offset leaves no track under the sine window either" {
   spectrogram.mute(Region { high: each(5.0, 20.0) })
   expect spectrogram.tracks(sensor_rules).size == 0
 }
+
+test "a beep at the very end has a track, even if frames don't overlap" {
+  signal = List.filled(3896, 0.0) + sensor(0.0, [1000.0], 1.0)[..200]
+  spectrogram = Plan(8000.0, 512, 512, each(:rectangular, :hamming)).analyze(signal)
+  tracks = spectrogram.tracks(TrackRules { ..sensor_rules, min_amplitude: 0.3 })
+  expect tracks.map(track => track.strongest().bin) == [64]
+}
+
+test "a beep at either end has a track under a window that's padded with zeros" {
+  (taper, padding) = (weights_of(:hann, 128), List.filled(384, 0.0))
+  plan = Plan(8000.0, 512, 32, :custom(each(taper + padding, padding + taper)))
+  beep = sensor(0.0, [1000.0], 1.0)[..128]
+  spectrogram = plan.analyze(beep + List.filled(4000, 0.0) + beep)
+  tracks = spectrogram.tracks(TrackRules { ..sensor_rules, min_amplitude: 0.8 })
+  expect tracks.map(track => track.strongest().bin) == [64, 64]
+}
