@@ -1,5 +1,5 @@
 import math { tau }
-import ./src/models { cosine_windows, noise, sensor }
+import ./src/models { cosine_windows, noise, sensor, tone }
 
 // A tone that sounds from `start` to `end` seconds, and moves evenly between two frequencies.
 data Glide { from: F64, to: F64, start: F64 = 0.0, end: F64 = 1.0, amplitude: F64 = 1.0 }
@@ -280,4 +280,27 @@ test "a beep at either end has a track under a window that's padded with zeros" 
   spectrogram = plan.analyze(beep + List.filled(4000, 0.0) + beep)
   tracks = spectrogram.tracks(TrackRules { ..sensor_rules, min_amplitude: 0.8 })
   expect tracks.map(track => track.strongest().bin) == [64, 64]
+}
+
+type Stretch = Int where 0 <= it <= 80
+
+test "a beep has a track wherever it lies, at any hop and wherever the window's weight is" (
+  padding: (Stretch?, Stretch?),
+  extra_width: Stretch,
+  overlap: Stretch,
+  silence: (Stretch?, Stretch?),
+) {
+  width = 32 + extra_width
+  weights = List.filled(padding.0 else 0, 0.0)
+    + List.filled(width, 1.0)
+    + List.filled(padding.1 else 0, 0.0)
+  plan = Plan(8000.0, weights.size, width - overlap % width, :custom(weights))
+  beep = tone(24, 8000.0, 2000.0)
+  signal = List.filled(silence.0 else 0, 0.0) + beep + List.filled(silence.1 else 0, 0.0)
+
+  // Some frame hears 12 of its samples or more.
+  rules = TrackRules { min_amplitude: 8.0 / F64(width), max_jump: 0.0 }
+  expect plan.analyze(signal)
+    .tracks(rules)
+    .any(track => track.first().frequency.is_near(2000.0, 250.0))
 }
