@@ -19,7 +19,8 @@
 - A sample counts as lost if no frame weights it by at least 0.00001.
 - Custom weights are scaled so that the largest is 1 or -1. They must be finite, and then add up to at least 0.00001, since amplitudes are measured against their sum.
 - Frames are centered on multiples of the hop. Every frame that touches the signal is kept, so the first few can have negative times. An empty signal has no frames.
-- To a mute or a mask, a frame that's centered outside the signal lies at the nearest sample. Tracks leave such frames out.
+- To a mute or a mask, a frame that's centered outside the signal lies at the nearest sample.
+- Tracks leave such a frame out, unless the next one inward doesn't reach that end of the signal with a weight of 0.00001. So a track can start or end up to half a frame outside the signal.
 - A region that's backward or has a NaN is refused. One that lies outside the signal mutes nothing.
 - A region's side that lies exactly halfway between two cells mutes both. The last bin reaches to exactly half the sample rate, even if the size is odd.
 - The first and last bins are never peaks.

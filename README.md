@@ -97,7 +97,7 @@ These are proved for every input, for calls that return. The laws that span call
 - **Extents** cover the signal from its first sample to its last and from 0 Hz to half the sample rate, and reach no farther. Each holds its cell's own time and frequency. Neighbors meet with no gap, and inside the signal that's halfway between their centers, within rounding. This is proved for sample rates from 1e-30 to 1e30.
 - **A mask** is accepted exactly if every gain is from 0 to 1. Then each cell is multiplied by its own gain, and otherwise nothing changes. This covers a mask whose gain depends only on its cell. The amplitude that it's shown, and where in the extent its time and frequency lie, are only tested.
 - **A frame's peaks** are exactly its bins that stood above their neighbors before any edit, aren't muted and reach `min_amplitude`. There can be one more below bin 5, for a tone that an offset hid. Each comes once, with its frame's time. What counts as a tie or as a hidden tone, and the refined frequency and amplitude, are only tested.
-- **Tracks** hold only peaks that `peaks` returns for frames centered on the signal, unaltered. Each of those peaks joins exactly one track, once, and a track is left out only if it has fewer than `min_peaks`. Tracks come in the order that they start.
+- **Tracks** hold only peaks that `peaks` returns, unaltered, and none twice. Each peak of a frame centered on the signal joins a track, and a track is left out only if it has fewer than `min_peaks`. Tracks come in the order that they start. Which frames beyond the signal's ends are needed too is only tested.
 - **Each step of a track** goes to a later frame and no earlier time, jumps at most `max_jump` and skips at most `max_gap` frames. That peaks are linked at all, and which ones, is only tested.
 
 These are only tested:
@@ -106,6 +106,7 @@ These are only tested:
 - Muted tones vanish from the rebuilt signal.
 - A steady tone has its own frequency and strength, with noise and near both ends of the range, within the limits above.
 - A constant offset has no peaks and leaves those of tones alone, within the limits above.
+- A beep has a track wherever it lies in the signal, at any hop, under a flat window with any padding.
 - The closest track and peak are linked first, through gaps too. Tracks are compared with those of a slow version that tries every pair.
 
 Indexes and integer arithmetic are checked at run time. Passing `cell` or `peaks` a frame or a bin that doesn't exist panics, as does a NaN for `peaks`.

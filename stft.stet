@@ -13,7 +13,9 @@ import ./src/framing { Framing }
 import ./src/level { resting_level }
 import ./src/real_fft { RealFft }
 import ./src/refiner { Refined, Refiner }
-import ./src/window as windows { first_lost_offset, inverse_weights_of, keeps_offset, weights_of }
+import ./src/window as windows {
+  Reach, first_lost_offset, inverse_weights_of, keeps_offset, weights_of,
+}
 
 pub type Complex = complex.Complex
 pub type Window = windows.Window
@@ -48,6 +50,7 @@ pub type Plan {
   framing: Framing,
   weights: List<F64>,
   weight_sum: F64,
+  reach: Reach,
   above_offset: AboveOffset,
   inverse_weights: List<F64>,
   fft: RealFft,
@@ -89,6 +92,7 @@ pub fn Plan.new(sample_rate: F64, size: Int, hop: Int, window: Window = :hann) -
     framing: Framing { size, hop },
     weights,
     weight_sum,
+    reach: Reach(weights),
     above_offset: AboveOffset(window, weights),
     inverse_weights,
     fft: RealFft(size),
@@ -113,6 +117,7 @@ pub spec fn Plan.is_for(self, size: Int, hop: Int, window: Window) -> Bool {
     and @framing.hop == hop
     and identical(@weights, weights_of(window, size))
     and identical(@weight_sum, math.sum(@weights))
+    and @reach == Reach(@weights)
     and identical(@above_offset, AboveOffset(window, @weights))
     and identical(@inverse_weights, inverse_weights_of(@weights, hop))
     and identical(@fft, RealFft(size))

@@ -38,8 +38,8 @@ pub fn Track.strongest(self) -> Peak {
 // The seconds from the first peak to the last.
 pub fn Track.lifetime(self) -> F64 { @last().time - @first().time }
 
-// Follows the tones through the frames that are centered on the signal. Tracks come in the order
-// that they start, and from low to high if they start together.
+// Follows the tones from the signal's first sample to its last. Tracks come in the order that they
+// start, and from low to high if they start together.
 pub fn Spectrogram.tracks(self, rules: TrackRules) -> List<Track> fails RulesError {
   claim succeeds == (rules.min_amplitude >= 0.0 and rules.max_jump >= 0.0 and rules.max_gap >= 0)
   claim if succeeds {
@@ -92,8 +92,7 @@ fn Spectrogram.all_tracks(self, rules: TrackRules) -> List<Track> {
   }
 
   var open = List<Track>(), ended = List<Track>()
-  first_frame = @plan.framing.leading_frames()
-  for frame in first_frame..first_frame + @signal_length.ceil_div(@plan.framing.hop) {
+  for frame in 0..@frames.size {
     invariant every track in open { track.obeys(rules) and track.can_reach(frame, rules) }
     invariant every track in ended { track.obeys(rules) }
     invariant every other: Int {
@@ -111,25 +110,47 @@ fn Spectrogram.all_tracks(self, rules: TrackRules) -> List<Track> {
       }
     }
 
-    peaks = @peaks(frame, rules.min_amplitude)
-    proof peaks_are_new(peaks, frame)
-    prove @is_centered_on_signal(frame)
-    prove every peak in peaks { @has_peak(peak, rules) }
-    prove every peak: Peak {
-      if peak.frame == frame and @has_peak(peak, rules) { count_at(peaks, frame, peak.bin) >= 1 }
-    }
-
+    peaks = @peaks_to_link(frame, rules)
     link(edit open, peaks, frame, rules)
+    prove every track in open { @has_peaks_of(track, rules) }
     open = end_lost_tracks(open, edit ended, frame + 1, rules)
   }
 
-  prove every frame: Int {
-    if @is_centered_on_signal(frame) {
-      frame < first_frame + @signal_length.ceil_div(@plan.framing.hop)
+  ended + open
+}
+
+fn Spectrogram.peaks_to_link(self, frame: Int, rules: TrackRules) -> List<Peak> {
+  require 0 <= frame < @frames.size
+
+  claim every peak in result { peak.frame == frame and @has_peak(peak, rules) }
+  claim every peak: Peak {
+    if peak.frame == frame and @has_peak(peak, rules) { count_at(result, frame, peak.bin) >= 1 }
+  }
+
+  claim every other: Int {
+    every bin: Int {
+      count_at(result, other, bin) <= if other == frame { 1 } else { 0 }
     }
   }
 
-  ended + open
+  if not @is_tracked(frame) { return [] }
+
+  peaks = @peaks(frame, rules.min_amplitude)
+  proof peaks_are_new(peaks, frame)
+  peaks
+}
+
+// A frame that's centered outside the signal only counts if the next one inward misses that end.
+fn Spectrogram.is_tracked(self, frame: Int) -> Bool {
+  require 0 <= frame < @frames.size
+
+  claim if @is_centered_on_signal(frame) { result }
+
+  (framing, reach) = (@plan.framing, @plan.reach)
+  if framing.center(frame) < 0 { return framing.start(frame + 1) + reach.first > 0 }
+
+  framing.center(frame) < @signal_length
+    or framing.start(frame - 1) + reach.last < @signal_length - 1
 }
 
 fn long_tracks_in_order(take tracks: List<Track>, min_peaks: Int) -> List<Track> {
@@ -209,6 +230,14 @@ fn end_lost_tracks(
 
   claim every track in result { track.obeys(rules) and track.can_reach(next_frame, rules) }
   claim every track in ended { track.obeys(rules) }
+  claim every track in result {
+    any earlier in old open { identical(earlier, track) }
+  }
+
+  claim every track in ended {
+    any earlier in old open + old ended { identical(earlier, track) }
+  }
+
   claim every frame: Int {
     every bin: Int {
       times_used(result, frame, bin) + times_used(ended, frame, bin)
@@ -252,9 +281,12 @@ pub spec fn Spectrogram.is_centered_on_signal(self, frame: Int) -> Bool {
     and 0 <= @plan.framing.sample_at(frame, @plan.framing.size / 2) < @signal_length
 }
 
-// `peaks` returns this very peak, for a frame that's centered on the signal.
+// `peaks` returns this very peak, for a frame that's tracked.
 pub spec fn Spectrogram.has_peak(self, peak: Peak, rules: TrackRules) -> Bool {
-  @is_centered_on_signal(peak.frame)
+  opaque
+
+  0 <= peak.frame < @frames.size
+    and @is_tracked(peak.frame)
     and not rules.min_amplitude.is_nan()
     and @peaks(peak.frame, rules.min_amplitude) returns _
     and is_among(peak, @peaks(peak.frame, rules.min_amplitude))
@@ -312,12 +344,14 @@ proof fn times_follow_frames(spectrogram: Spectrogram, track: Track, rules: Trac
 }
 
 proof fn later_frames_are_later(spectrogram: Spectrogram, earlier: Int, later: Int) {
-  require spectrogram.is_centered_on_signal(earlier), spectrogram.is_centered_on_signal(later)
-  require earlier < later
+  require 0 <= earlier < later < spectrogram.frames.size
 
   claim spectrogram.time(earlier) <= spectrogram.time(later)
 
   spec framing = spectrogram.plan.framing
-  prove 0 <= framing.center(earlier) < framing.center(later) < spectrogram.signal_length
+  prove -framing.size
+    <= framing.center(earlier)
+    < framing.center(later)
+    < spectrogram.signal_length + framing.size
   prove F64(framing.center(earlier)) <= F64(framing.center(later))
 }

@@ -77,6 +77,17 @@ pub fn first_lost_offset(weights: [F64], hop: Size) -> Int? {
   is_kept.find(false)
 }
 
+// The first and last positions in a frame whose samples aren't lost.
+pub data Reach { first: Int, last: Int }
+
+pub fn Reach.new(weights: [F64]) -> Reach {
+  Reach {
+    first: weights.find_where(weight => weight.abs() >= min_weight) else panic("a plan has weight"),
+    last: weights.find_last_where(weight => weight.abs() >= min_weight)
+      else panic("a plan has weight"),
+  }
+}
+
 // Returns the weights that rebuilding multiplies each frame by before it adds them up. They undo
 // the window exactly, and after an edit they give the signal whose transform is nearest, by least
 // squares.
