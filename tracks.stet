@@ -133,11 +133,7 @@ fn Spectrogram.peaks_to_link(self, frame: Int, rules: TrackRules) -> List<Peak> 
     }
   }
 
-  if not @is_tracked(frame) { return [] }
-
-  peaks = @peaks(frame, rules.min_amplitude)
-  proof peaks_are_new(peaks, frame)
-  peaks
+  if @is_tracked(frame) { @peaks(frame, rules.min_amplitude) } else { [] }
 }
 
 // A frame that's centered outside the signal only counts if the next one inward misses that end.
@@ -320,17 +316,6 @@ pub spec fn times_used(tracks: [Track], frame: Int, bin: Int) -> Int {
 
 spec fn count_at(peaks: [Peak], frame: Int, bin: Int) -> Int {
   peaks.count(peak => peak.frame == frame and peak.bin == bin)
-}
-
-proof fn peaks_are_new(peaks: [Peak], frame: Int) {
-  require every peak in peaks { peak.frame == frame }
-  require every bin: Int { peaks.count(peak => peak.bin == bin) <= 1 }
-
-  claim every other: Int {
-    every bin: Int {
-      count_at(peaks, other, bin) <= if other == frame { 1 } else { 0 }
-    }
-  }
 }
 
 proof fn times_follow_frames(spectrogram: Spectrogram, track: Track, rules: TrackRules) {
