@@ -2,7 +2,14 @@
 
 ## Open questions
 - Rule 6 doesn't hold within two bins of 0 Hz or of half the sample rate, where a tone merges with its mirror image. Should peaks there be left out? For now they're reported, and the README warns of them.
-- Nor does it hold under a custom window that gives a tone no one clear peak. Should `peaks` and `tracks` refuse such a window? For now they give rough answers, since it can still rebuild a signal.
+- Nor does it hold under a custom window that gives a tone no one clear peak. Should `peaks` and `tracks` refuse such a window? For now they answer, even if that's two tracks at 40 times the tone's strength.
+- Should a peak have to stand well above the bins around it? For now it needn't, so one loud click in faint noise gives over a hundred short tracks. A threshold would also drop faint tones.
+- Should an offset be taken out under the sine window and custom ones, and a drift under any? For now both can give false tracks. So can a slow swing that cancels an offset, below bin 5.
+- Should muting a loud tone uncover a weak one that had no peak beside it? For now it doesn't, since that bin can't be told from the loud tone's flank (rule 8).
+- Should a tone that an edit cuts through keep its own frequency? For now it's measured from the edited bins. The alternative is to keep the unedited ones too, at twice the memory.
+- Should times follow a lopsided custom window's weight? For now they're the frame's center, so they can be up to half a frame off.
+- Does anyone need to track noise with a long `max_gap` and a small `max_jump`? For now that's slow, since every frame visits every track that's in a gap.
+- Should `size` have a limit? For now one that's too large for memory stops the program, and isn't refused.
 
 ## Rules that must always hold
 1. A window and hop that would lose any sample of my signal are refused.

@@ -50,15 +50,17 @@ Sizes and hops are in samples, times in seconds and frequencies in hertz. Amplit
 
 ## Choosing a size and a hop
 - Bins are `sample_rate / size` hertz apart. Under the Hann window, tones need about four bins between them to be measured well, and two from 0 Hz and from half the sample rate.
-- Use a hop of a quarter of the size, or at most half if you edit. A longer one can rebuild an unedited signal, but it magnifies edits where frames meet.
-- A mute fades in and out over one frame, so to silence a stretch fully, widen it by half a frame on each side. A tone fills two bins on each side of it, so widen the band too.
-- Within half a frame of a tone's start or end, or the signal's, it reads weaker and its frequency is rougher.
+- Use a hop of a quarter of the size, or at most half if you edit or track. A longer one can rebuild an unedited signal, but where frames meet it magnifies edits and can miss a short tone.
+- A mute fades in and out over one frame, so to silence a stretch fully, widen it by half a frame on each side. A tone fills two bins on each side of it, so widen the band too. What leaks past the band stays in the rebuilt signal, as faint tones at its edges.
+- Within half a frame of a tone's start or end, or the signal's, it reads weaker and its frequency is rougher. It can also have faint false peaks beside it, up to about a seventh of its amplitude under the rectangle.
+- A peak needn't stand far above its neighbors, so a loud click gives many short tracks if it's in noise or near an end. Set `min_peaks` above `size / hop` to drop them.
+- A time is that of the frame's center, so pad a custom window with zeros on both sides alike. With its weight to one side, tones are reported early or late.
 - Any size works. One with a prime factor above 5 is several times slower. The whole transform is held in memory, at about `9 * size / hop` bytes a sample.
 
-With a size of 1,024 and a hop of 256, analyzing, rebuilding or tracking a tone through ten minutes of 48 kHz sound each take about a second or less (bench/main.stet).
+With a size of 1,024 and a hop of 256, analyzing, rebuilding or tracking a tone through ten minutes of 48 kHz sound each take about a second or less (bench/main.stet). Tracking visits every track that's in a gap, in every frame. So with a long `max_gap` and a small `max_jump`, keep `min_amplitude` above the noise, or it can take a hundred times as long.
 
 ## How closely a steady tone is measured
-Near 0 Hz and half the sample rate, a tone meets its own mirror image. These are the largest errors in a lone tone's frequency, in bins, and in its amplitude, by its distance from the nearer end. They're for frames that the tone fills.
+Near 0 Hz and half the sample rate, a tone meets its own mirror image. These are the largest errors in a lone tone's frequency, in bins, and in its amplitude, by its distance from the nearer end. They're for frames that the tone fills, with the other end at least eight bins farther off. In a smaller frame they can be up to twice as large.
 
 | Window | From 2 bins | From 5 bins | From 20 bins |
 |-|-|-|-|
@@ -71,12 +73,14 @@ Near 0 Hz and half the sample rate, a tone meets its own mirror image. These are
 
 - **White noise** whose root mean square is a share `r` of the amplitude adds up to about `12 * r / sqrt(size)` to each: that many bins, and that share of the amplitude. It's tested up to `r = 0.05`.
 - **Within two bins of either end,** a tone can be missed, or be off by most of a bin and a fifth of its amplitude or more. Use a larger `size`.
-- **Other custom windows** are calibrated from their weights, and the usual ones are within 0.02 of a bin and 1% in the middle of the range. One that doesn't give a tone one clear peak can't be calibrated. It still rebuilds, but its peaks are only rough.
+- **Other custom windows** are calibrated from their weights, and the usual ones are within 0.02 of a bin and 1% at 60 bins from either end. A steep decay, or a rectangle that's mostly padding, can be three times worse. The limit on noise doesn't cover them: under a flat top, noise can move a frequency 15 times as far.
+- **A custom window that gives a tone no one clear peak** can't be calibrated. It still rebuilds, but don't trust its peaks: one tone can come back as two, at many times its strength.
 
 ## Peaks after a mute or a mask
-Peaks are located before any edit, and measured after it. So a muted tone leaves no track at the edge of the band, and a peak goes when its own cell is muted or falls below `min_amplitude`.
+Peaks are located before any edit, and measured after it. So muting a tone adds no track at the edge of the band, and a peak goes when its own cell is muted or falls below `min_amplitude`.
 
-- A weak tone that had no peak beside a loud one doesn't get one when you mute the loud one. To look for it, rebuild the signal and analyze that.
+- An edit that cuts through a tone's bins bends what's left. It can read most of a bin off, and about a tenth too strong.
+- A weak tone that had no peak beside a loud one doesn't get one when you mute the loud one. Use a larger `size` to tell them apart.
 - Muting an offset does uncover a tone in the next bin, in frames that lie wholly on the signal. That's bin 2 under Hamming and Hann, 3 under Blackman and 4 under Blackman-Harris.
 
 ## Signals with an offset
@@ -94,7 +98,7 @@ These are proved for every input, for calls that return. The laws that span call
 - **Analyzing.** Every frame that touches the signal is kept, and is what the FFT gives for the samples there times the window. So every sample goes into some frame with a weight of at least 0.00001. The FFT itself, and the level that frames see past the ends, are only tested.
 - **Rebuilding.** The signal has exactly the original's length, even after an edit. Each sample is the sum of the inverse FFTs of all the frames that cover it, each in its place and times its inverse weight. That this undoes the analysis is only tested.
 - **Muting** zeroes exactly the cells whose extent touches the region, and leaves the others as they were. It's refused exactly if the region is backward or has a NaN, and then changes nothing.
-- **Extents** cover the signal from its first sample to its last and from 0 Hz to half the sample rate, and reach no farther. Each holds its cell's own time and frequency. Neighbors meet with no gap, and inside the signal that's halfway between their centers, within rounding. This is proved for sample rates from 1e-30 to 1e30.
+- **Extents** cover the signal from its first sample to its last and from 0 Hz to half the sample rate, and reach no farther. Each holds its cell's own time and frequency. Neighbors meet with no gap, and inside the signal that's halfway between their centers, within rounding. This is proved for sample rates from 1e-30 to 1e30. That bins are `sample_rate / size` hertz apart, and the seconds that `time` gives a frame, are only tested.
 - **A mask** is accepted exactly if every gain is from 0 to 1. Then each cell is multiplied by its own gain, and otherwise nothing changes. This covers a mask whose gain depends only on its cell. The amplitude that it's shown, and where in the extent its time and frequency lie, are only tested.
 - **A frame's peaks** are exactly its bins that stood above their neighbors before any edit, aren't muted and reach `min_amplitude`. There can be one more below bin 5, for a tone that an offset hid. Each comes once, with its frame's time. What counts as a tie or as a hidden tone, and the refined frequency and amplitude, are only tested.
 - **Tracks** hold only peaks that `peaks` returns, unaltered, and none twice. Each peak of a frame centered on the signal joins a track, and a track is left out only if it has fewer than `min_peaks`. Tracks come in the order that they start. Which frames beyond the signal's ends are needed too is only tested.
@@ -102,11 +106,11 @@ These are proved for every input, for calls that return. The laws that span call
 
 These are only tested:
 - The coefficients match the Fourier transform's definition, whatever the FFT's working memory held before.
-- An unedited signal comes back, with its offset, within 1e-14 of its scale when named windows overlap by half or more, and within 1e-9 at the faintest weight that's accepted. Uneven and negative weights rebuild too.
+- An unedited signal comes back, with its offset, within 1e-14 of its scale under a named window with a hop from 1/128 to half of the size. With a shorter hop, that grows to `1e-16 * size / hop`. It's within 1e-9 at the faintest weight that's accepted. Uneven and negative weights rebuild too.
 - Muted tones vanish from the rebuilt signal.
 - A steady tone has its own frequency and strength, with noise and near both ends of the range, within the limits above.
 - A constant offset has no peaks and leaves those of tones alone, within the limits above.
 - A beep has a track wherever it lies in the signal, at any hop, under a flat window with any padding.
 - The closest track and peak are linked first, through gaps too. Tracks are compared with those of a slow version that tries every pair.
 
-Indexes and integer arithmetic are checked at run time. Passing `cell` or `peaks` a frame or a bin that doesn't exist panics, as does a NaN for `peaks`.
+Indexes and integer arithmetic are checked at run time. Passing `cell` or `peaks` a frame or a bin that doesn't exist panics, as does a NaN for `peaks`. A `size` too large for memory stops the program.

@@ -73,6 +73,13 @@ test "every named window rebuilds signals that are empty, short or uneven" {
   }
 }
 
+test "rounding grows no faster than the number of frames that overlap" {
+  (hop, tolerance) = each((4, 1e-14), (1, 512e-16))
+  signal = List.filled(8, 9.81)
+  rebuilt = Plan(1.0, 512, hop, each(:rectangular, :hann)).analyze(signal).rebuild()
+  expect signals_agree(rebuilt, signal, 9.81 * tolerance)
+}
+
 type SmallWeight = Int where 0 <= it <= 3
 type SmallHop = Int where 1 <= it <= 8
 
