@@ -266,6 +266,50 @@ test "muting part of an offset leaves no track under the sine window either" {
   expect spectrogram.tracks(sensor_rules).size == 0
 }
 
+test "gating out the noise leaves a tone's frequency and strength" {
+  var spectrogram = analyze_sensor(sensor(0.0, [1001.0], 0.1))
+  spectrogram.apply_mask(cell => if cell.amplitude < 0.05 { 0.0 } else { 1.0 })
+  tracks = spectrogram.tracks(sensor_rules)
+  expect tracks.map(track => track.peaks.size) == [62]
+  expect (tracks[0].first().time, tracks[0].last().time) == (0.016, 0.992)
+  expect tracks[0].strongest().frequency.is_near(1001.0, 0.05)
+  expect tracks[0].strongest().amplitude.is_near(0.1, 0.0005)
+}
+
+test "a mute beside a tone doesn't move it" {
+  var spectrogram = analyze_sensor(sensor(0.0, [1007.0], 1.0))
+  spectrogram.mute(Region { low: 1010.0 })
+  expect_one_steady_track(spectrogram.tracks(sensor_rules), 1007.0, 1.0)
+}
+
+test "a mute that starts beside a tone doesn't split its track" {
+  var spectrogram = analyze_sensor(sensor(0.0, [1007.0], 1.0))
+  spectrogram.mute(Region { start: 0.5, low: 1010.0 })
+  tracks = spectrogram.tracks(TrackRules { ..sensor_rules, max_jump: 5.0 })
+  expect_one_steady_track(tracks, 1007.0, 1.0)
+}
+
+test "a mute beside a tone doesn't lift it over the least amplitude" {
+  var spectrogram = analyze_sensor(sensor(0.0, [1003.0], 1.0))
+  spectrogram.mute(Region { low: 0.0, high: 990.0 })
+  expect spectrogram.tracks(TrackRules { ..sensor_rules, min_amplitude: 1.05 }).size == 0
+}
+
+test "a tone is scaled by every gain that its own cell is given" {
+  var spectrogram = analyze_sensor(sensor(0.0, [1003.0], 1.0))
+  for _ in 0..2 {
+    spectrogram.apply_mask(cell => if cell.frequency == 1000.0 { 0.5 } else { 1.0 })
+  }
+
+  expect_one_steady_track(spectrogram.tracks(sensor_rules), 1003.0, 0.25)
+}
+
+test "muting just a tone's own bin leaves no track" {
+  var spectrogram = analyze_sensor(sensor(0.0, [1003.0], 1.0))
+  spectrogram.mute(Region { low: 995.0, high: 1005.0 })
+  expect spectrogram.tracks(sensor_rules).size == 0
+}
+
 test "a beep at the very end has a track, even if frames don't overlap" {
   signal = List.filled(3896, 0.0) + sensor(0.0, [1000.0], 1.0)[..200]
   spectrogram = Plan(8000.0, 512, 512, each(:rectangular, :hamming)).analyze(signal)
