@@ -1,4 +1,5 @@
 import math { tau }
+import random
 import ./src/models { cosine_windows, named_windows, noise, sensor, tone, tukey }
 
 // Bins are 1 Hz apart, and this frame lies wholly on a signal of 256 samples.
@@ -305,4 +306,72 @@ test "under each cosine window, muting an offset uncovers a tone in the next bin
 test "a tone that's muted along with an offset isn't uncovered in the next bin" {
   signal = tone(100, 32.0, each(1.0, 1.2, 1.4)).map(sample => sample + 100.0)
   expect_only_muted_peaks_go(signal, 32, [Change.mute_band(0, 1)], from_bin: 0)
+}
+
+// A mute from a sample on, a gate on hundredths of amplitude, or a seed for each cell's own gain.
+type Edit = mute(Length, Bin, Bin) | gate(u8) | scatter(u8)
+
+// Makes the edit, and returns the gain that it gave each cell.
+fn Edit.apply(self, edit spectrogram: Spectrogram) -> List<List<F64>> {
+  match self {
+    :mute(sample, a, b) => {
+      start = F64(sample - 1) / spectrogram.plan.sample_rate
+      region = Region { start, low: F64(min(a, b)), high: F64(max(a, b)) }
+      spectrogram.mute(region)
+      gains_by(spectrogram, cell => {
+        if region.touches(spectrogram.extent(cell.frame, cell.bin)) { 0.0 } else { 1.0 }
+      })
+    }
+    :gate(level) => {
+      gains =
+        gains_by(spectrogram, cell => if cell.amplitude < F64(level) / 100.0 { 0.0 } else { 1.0 })
+      spectrogram.apply_mask(cell => gains[cell.frame][cell.bin])
+      gains
+    }
+    :scatter(seed) => {
+      var rng = random.new(seed)
+      gains = gains_by(spectrogram, _ => F64(rng.below(6)) / 5.0)
+      spectrogram.apply_mask(cell => gains[cell.frame][cell.bin])
+      gains
+    }
+  }
+}
+
+fn gains_by(spectrogram: Spectrogram, gain_of: fn(Cell) -> F64) -> List<List<F64>> {
+  List.filled_by(spectrogram.frames.size, frame => {
+    List.filled_by(spectrogram.plan.bin_count(), bin => gain_of(spectrogram.cell(frame, bin)))
+  })
+}
+
+test "after any edits, a peak has its old frequency, and its old amplitude times its cell's gains" (
+  size: FrameSize,
+  length: Length,
+  sound: Sound,
+  offset: Hundredths?,
+  edits: [Edit?; 3],
+) {
+  signal = sound.samples(length, size).map(sample => sample + F64(offset else 0) / 100.0)
+  for window in named_windows + [tukey(size, 0.5)] {
+    original = Plan(F64(size), size, size / 4, window).analyze(signal)
+    var edited = copy original, given = List<List<List<F64>>>()
+    for step in edits {
+      if step is some(made) { given.push(made.apply(edit edited)) }
+    }
+
+    for frame in 0..original.frames.size {
+      (found, loud) = (edited.peaks(frame, 0.0), edited.peaks(frame, 0.05))
+      expect loud == found.filter(peak => peak.amplitude >= 0.05)
+      for before in original.peaks(frame, 0.0) {
+        var gain = 1.0
+        for gains in given { gain *= gains[frame][before.bin] }
+        after = found.first_where(peak => peak.bin == before.bin)
+        expect (after is none) == (gain == 0.0)
+        if after is some(peak) {
+          expect peak.frequency == before.frequency
+          expect peak.amplitude <= before.amplitude
+          expect peak.amplitude.is_near(before.amplitude * gain, 1e-14 * peak.amplitude)
+        }
+      }
+    }
+  }
 }
