@@ -6,7 +6,6 @@
 - Should a peak have to stand well above the bins around it? For now it needn't, so one loud click in faint noise gives over a hundred short tracks. A threshold would also drop faint tones.
 - Should an offset be taken out under the sine window and custom ones, and a drift under any? For now both can give false tracks. So can a slow swing that cancels an offset, below bin 5.
 - Should muting a loud tone uncover a weak one that had no peak beside it? For now it doesn't, since that bin can't be told from the loud tone's flank (rule 8).
-- Should a tone that an edit cuts through keep its own frequency? For now it's measured from the edited bins. The alternative is to keep the unedited ones too, at twice the memory.
 - Should times follow a lopsided custom window's weight? For now they're the frame's center, so they can be up to half a frame off.
 - Does anyone need to track noise with a long `max_gap` and a small `max_jump`? For now that's slow, since every frame visits every track that's in a gap.
 - Should `size` have a limit? For now one that's too large for memory stops the program, and isn't refused.
@@ -20,6 +19,7 @@
 6. A steady tone is reported at its own frequency and strength, even if it falls between two bins.
 7. A constant offset has no track of its own, and leaves my peaks from five bins above 0 Hz as they were, within rounding. That holds in every frame, at any length and after a mute, under every named window but the sine.
 8. A mute or a mask makes up no peak. It can only uncover a tone that an offset hid, below bin 5.
+9. No mute or mask moves a peak that I had, or makes it stronger. It keeps its exact frequency, and its amplitude is multiplied by its own cell's gains, within rounding. An uncovered tone had no peak, so it's measured from the edited bins.
 
 ## Other rules
 - A sample that's NaN, or beyond 1e250 either way, is refused by its index, so that no sum overflows.

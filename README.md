@@ -55,7 +55,7 @@ Sizes and hops are in samples, times in seconds and frequencies in hertz. Amplit
 - Within half a frame of a tone's start or end, or the signal's, it reads weaker and its frequency is rougher. It can also have faint false peaks beside it, up to about a seventh of its amplitude under the rectangle.
 - A peak needn't stand far above its neighbors, so a loud click gives many short tracks if it's in noise or near an end. Set `min_peaks` above `size / hop` to drop them.
 - A time is that of the frame's center, so pad a custom window with zeros on both sides alike. With its weight to one side, tones are reported early or late.
-- Any size works. One with a prime factor above 5 is several times slower. The whole transform is held in memory, at about `9 * size / hop` bytes a sample.
+- Any size works. One with a prime factor above 5 is several times slower. The whole transform is held in memory, at about `9 * size / hop` bytes a sample. A frame that you edit takes nearly twice as much, since its unedited bins are kept for its peaks.
 
 With a size of 1,024 and a hop of 256, analyzing, rebuilding or tracking a tone through ten minutes of 48 kHz sound each take about a second or less (bench/main.stet). Tracking visits every track that's in a gap, in every frame. So with a long `max_gap` and a small `max_jump`, keep `min_amplitude` above the noise, or it can take a hundred times as long.
 
@@ -77,11 +77,11 @@ Near 0 Hz and half the sample rate, a tone meets its own mirror image. These are
 - **A custom window that gives a tone no one clear peak** can't be calibrated. It still rebuilds, but don't trust its peaks: one tone can come back as two, at many times its strength.
 
 ## Peaks after a mute or a mask
-Peaks are located before any edit, and measured after it. So muting a tone adds no track at the edge of the band, and a peak goes when its own cell is muted or falls below `min_amplitude`.
+A peak keeps exactly the frequency that it had before any edit. Its amplitude is the one that it had, times every gain that its own cell has been given, within rounding. What you do to other cells doesn't change it, and muting a tone adds no track at the edge of the band. A peak goes when its own cell is muted, or its amplitude falls below `min_amplitude`.
 
-- An edit that cuts through a tone's bins bends what's left. It can read most of a bin off, and about a tenth too strong.
-- A weak tone that had no peak beside a loud one doesn't get one when you mute the loud one. Use a larger `size` to tell them apart.
-- Muting an offset does uncover a tone in the next bin, in frames that lie wholly on the signal. That's bin 2 under Hamming and Hann, 3 under Blackman and 4 under Blackman-Harris.
+- If an edit cuts through a tone's bins, the rebuilt signal can hold more or less of it than its peak says. To measure what an edit really left of a tone, rebuild and analyze again: `plan.analyze(spectrogram.rebuild())`.
+- A weak tone that had no peak beside a loud one doesn't get one when you mute the loud one. Rebuilding and analyzing again can uncover it, and so can a larger `size`.
+- Muting an offset does uncover a tone in the next bin, in frames that lie wholly on the signal. That's bin 2 under Hamming and Hann, 3 under Blackman and 4 under Blackman-Harris. Such a tone had no peak to keep, so it's measured from the edited bins. It can read most of a bin off, and each edit to its bin or a neighbor can move it or make it stronger.
 
 ## Signals with an offset
 You needn't subtract a sensor's resting level. Under the rectangular, Hamming, Hann, Blackman and Blackman-Harris windows, a constant has no track of its own, and adding one leaves the peaks five or more bins above 0 Hz as they were, within rounding. That holds in every frame, for a signal of any length, and after a mute or a mask. Rounding grows with the offset, and shows first in faint peaks that barely rise above their neighbors.
@@ -109,6 +109,7 @@ These are only tested:
 - An unedited signal comes back, with its offset, within 1e-14 of its scale under a named window with a hop from 1/128 to half of the size. With a shorter hop, that grows to `1e-16 * size / hop`. It's within 1e-9 at the faintest weight that's accepted. Uneven and negative weights rebuild too.
 - Muted tones vanish from the rebuilt signal.
 - A steady tone has its own frequency and strength, with noise and near both ends of the range, within the limits above.
+- After any edits, a peak has its old frequency, and its old amplitude times its cell's gains.
 - A constant offset has no peaks and leaves those of tones alone, within the limits above.
 - A beep has a track wherever it lies in the signal, at any hop, under a flat window with any padding.
 - The closest track and peak are linked first, through gaps too. Tracks are compared with those of a slow version that tries every pair.

@@ -48,9 +48,9 @@ pub fn Spectrogram.mute(edit self, muted: Region) fails BadRegion {
 
     if not muted.touches(@frame_extent(frame)) { continue }
 
-    @frames[frame] = List.filled_by(@frames[frame].size, bin => {
+    @replace_frame(frame, List.filled_by(@frames[frame].size, bin => {
       if is_in_band[bin] { Complex {} } else { @frames[frame][bin] }
-    })
+    }))
   }
 }
 
@@ -88,21 +88,48 @@ pub fn Spectrogram.apply_mask(edit self, gain_of: fn(Cell) -> F64) fails BadGain
     gains.push(row)
   }
 
-  for frame, edit bins in @frames { scale(edit bins, gains[frame]) }
+  for frame, row in gains {
+    invariant every other, bins in old @frames {
+      if other < frame {
+        is_scaled(@frames[other], bins, gains[other])
+      } else {
+        identical(@frames[other], bins)
+      }
+    }
+
+    @replace_frame(frame, scaled(@frames[frame], row))
+  }
 }
 
-fn scale(edit bins: List<Complex>, gains: [F64]) {
+fn scaled(bins: [Complex], gains: [F64]) -> List<Complex> {
   proved require gains.size == bins.size
 
-  claim is_scaled(bins, old bins, gains)
+  claim is_scaled(result, bins, gains)
 
-  for bin, edit value in bins { value = value * gains[bin] }
+  List.filled_by(bins.size, bin => bins[bin] * gains[bin])
 }
 
 spec fn is_scaled(bins: [Complex], before: [Complex], gains: [F64]) -> Bool {
   bins.size == before.size
     and bins.size == gains.size
     and every bin, value in bins { identical(value, before[bin] * gains[bin]) }
+}
+
+// Every edit goes through here, so that peaks can still be measured from the unedited bins.
+fn Spectrogram.replace_frame(edit self, frame: Int, take bins: List<Complex>) {
+  proved require 0 <= frame < @frames.size and bins.size == @plan.bin_count()
+
+  claim @has_shape_of(old self)
+  claim every other, values in @frames {
+    identical(values, if other == frame { old bins } else { (old @frames)[other] })
+  }
+
+  replaced = replace(edit @frames[frame], bins)
+  if not @originals.has(frame) { @originals[frame] = replaced }
+}
+
+fn Spectrogram.unedited_bins(self, frame: Int) -> [Complex] {
+  @originals.get(frame) else @frames[frame]
 }
 
 pub fn Spectrogram.cell(self, frame: Int, bin: Int) -> Cell {
@@ -150,11 +177,14 @@ fn Spectrogram.time_in_signal(self, half_samples: Int) -> F64 {
   F64(max(half_samples, 0)) / 2.0 / @plan.sample_rate
 }
 
-// Nothing differs but the values in the cells.
+// Nothing differs but the values in the cells, and those were the same before any edit.
 pub spec fn Spectrogram.has_shape_of(self, other: Spectrogram) -> Bool {
   identical(@plan, other.plan)
     and @signal_length == other.signal_length
     and identical(@baselines, other.baselines)
     and @frames.size == other.frames.size
     and every frame, bins in @frames { bins.size == other.frames[frame].size }
+    and every frame in 0..@frames.size {
+      identical(@unedited_bins(frame), other.unedited_bins(frame))
+    }
 }

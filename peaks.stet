@@ -61,6 +61,8 @@ fn Baseline.is_crest(self, below: F64, middle: F64, above: F64) -> Bool {
 // Returns a frame's peaks of at least `min_amplitude`, from low to high. A peak is a bin that was
 // stronger than the one below and no weaker than the one above before any edit, and isn't muted.
 // Bins that differ only by rounding count as equal. Muting an offset can uncover one more.
+//
+// Edits don't move a peak that was there before them, and only its own cell's gains weaken it.
 pub fn Spectrogram.peaks(self, frame: Int, min_amplitude: F64) -> List<Peak> {
   require 0 <= frame < @frames.size, not min_amplitude.is_nan()
 
@@ -79,9 +81,9 @@ pub fn Spectrogram.peaks(self, frame: Int, min_amplitude: F64) -> List<Peak> {
 
   baseline = @baselines[frame]
   bins = @frames[frame]
-  magnitudes = bins.map(value => value.magnitude())
+  unedited = @unedited_bins(frame)
   var peaks = List<Peak>()
-  for bin in 1..magnitudes.size - 1 {
+  for bin in 1..bins.size - 1 {
     invariant every other: Int {
       peaks.count(peak => peak.bin == other) <= if other < bin { 1 } else { 0 }
     }
@@ -92,21 +94,48 @@ pub fn Spectrogram.peaks(self, frame: Int, min_amplitude: F64) -> List<Peak> {
       }
     }
 
-    (below, middle, above) = (magnitudes[bin - 1], magnitudes[bin], magnitudes[bin + 1])
-    is_uncovered = baseline.hidden_bin == bin and baseline.is_stronger(middle, below)
-    if not (is_uncovered or (baseline.is_top[bin] and middle > 0.0)) { continue }
+    is_kept = baseline.is_top[bin] and bins[bin] != Complex {}
+    is_uncovered = baseline.hidden_bin == bin
+      and baseline.is_stronger(bins[bin].magnitude(), bins[bin - 1].magnitude())
+    if not (is_kept or is_uncovered) { continue }
 
-    // A mask may have left a neighbor the stronger.
-    around = [bins[bin - 1], bins[bin], bins[bin + 1]]
-    Refined { offset, amplitude } =
-      @plan.refiner.refine(around, [min(below, middle), middle, min(above, middle)])
-    if amplitude >= min_amplitude {
-      frequency = (F64(bin) + offset) * @plan.bin_width()
-      peaks.push(Peak { frame, bin, time: @time(frame), frequency, amplitude })
-    }
+    // An uncovered tone had no peak to keep, so it's measured from the edited bins.
+    source = if baseline.is_top[bin] { unedited } else { bins[..] }
+    if @measure(frame, bin, source, min_amplitude) is some(peak) { peaks.push(peak) }
   }
 
   peaks
+}
+
+// Measures a peak from `source`, and fades it as its own cell has been. It's none if it's too weak.
+inline fn Spectrogram.measure(self, frame: Int, bin: Int, source: [Complex], least: F64) -> Peak? {
+  proved require 0 <= frame < @frames.size and 0 < bin < @frames[frame].size - 1
+  proved require identical(
+    source,
+    if @baselines[frame].is_top[bin] { @unedited_bins(frame) } else { @frames[frame][..] },
+  )
+
+  spec peak = @peak_at(frame, bin)
+  claim if peak.amplitude >= least { identical(result, some(peak)) } else { result is none }
+
+  around = [source[bin - 1], source[bin], source[bin + 1]]
+  (below, middle, above) = (around[0].magnitude(), around[1].magnitude(), around[2].magnitude())
+
+  // A tie or a mask may have left a neighbor the stronger.
+  refined = @plan.refiner.refine(around, [min(below, middle), middle, min(above, middle)])
+  if refined.amplitude < least { return none }  // This only saves time, on the many peaks of noise.
+
+  amplitude = faded(refined.amplitude, from: middle, to: @frames[frame][bin].magnitude())
+  if not (amplitude >= least) { return none }
+
+  frequency = (F64(bin) + refined.offset) * @plan.bin_width()
+  Peak { frame, bin, time: @time(frame), frequency, amplitude }
+}
+
+// Scales an amplitude as edits scaled its cell's magnitude.
+fn faded(amplitude: F64, from: F64, to: F64) -> F64 {
+  // `to / from` could underflow, and rounding mustn't make the amplitude larger.
+  if to == from { amplitude } else { min(amplitude / from * to, amplitude) }
 }
 
 spec fn Spectrogram.stands_out(self, frame: Int, bin: Int) -> Bool {
@@ -114,7 +143,7 @@ spec fn Spectrogram.stands_out(self, frame: Int, bin: Int) -> Bool {
 
   (baseline, bins) = (@baselines[frame], @frames[frame])
   if not (0 < bin < bins.size - 1) { return false }
-  if baseline.is_top.get(bin) == true and bins[bin].magnitude() > 0.0 { return true }
+  if baseline.is_top.get(bin) == true and bins[bin] != Complex {} { return true }
 
   bin < 5
     and baseline.hidden_bin == bin
@@ -125,7 +154,7 @@ spec fn Spectrogram.stands_out(self, frame: Int, bin: Int) -> Bool {
 fn Spectrogram.peak_at(self, frame: Int, bin: Int) -> Peak {
   require 0 <= frame < @frames.size, 0 < bin < @frames[frame].size - 1
 
-  bins = @frames[frame]
+  bins = if @baselines[frame].is_top[bin] { @unedited_bins(frame) } else { @frames[frame][..] }
   (below, middle, above) =
     (bins[bin - 1].magnitude(), bins[bin].magnitude(), bins[bin + 1].magnitude())
   around = [bins[bin - 1], bins[bin], bins[bin + 1]]
@@ -136,6 +165,6 @@ fn Spectrogram.peak_at(self, frame: Int, bin: Int) -> Peak {
     bin,
     time: @time(frame),
     frequency: (F64(bin) + offset) * @plan.bin_width(),
-    amplitude,
+    amplitude: faded(amplitude, from: middle, to: @frames[frame][bin].magnitude()),
   }
 }

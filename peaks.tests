@@ -106,10 +106,18 @@ test "huge and tiny tones are found too" {
   expect peaks[0].amplitude.is_near(amplitude, 1e-4 * amplitude)
 }
 
-test "a bin between two muted ones is a peak at its own frequency" {
+test "a bin between two muted ones keeps its peak as it was" {
   var spectrogram = plan_with(:hann).analyze(tone(256, 256.0, 60.3))
+  before = spectrogram.peaks(whole_frame, 0.5)
   spectrogram.apply_mask(cell => if cell.bin == 60 { 1.0 } else { 0.0 })
-  expect spectrogram.peaks(whole_frame, 0.0).map(peak => peak.frequency) == [60.0]
+  expect before.size == 1 and spectrogram.peaks(whole_frame, 0.0) == before
+}
+
+test "a huge tone is scaled by gains whose product is too small for a float" {
+  var spectrogram = plan_with(:hann).analyze(tone(256, 256.0, 60.3, 1e250))
+  for _ in 0..2 { spectrogram.apply_mask(_ => 1e-200) }
+  peaks = spectrogram.peaks(whole_frame, 0.5e-150)
+  expect peaks.size == 1 and peaks[0].amplitude.is_near(1e-150, 1e-154)
 }
 
 // With a hop of 1, the work grows as the square of the size.
@@ -301,6 +309,23 @@ test "under each cosine window, muting an offset uncovers a tone in the next bin
   expect spectrogram.peaks(whole_frame, 0.5).is_empty()
   spectrogram.mute(Region { high: F64(bin - 1) })
   expect spectrogram.peaks(whole_frame, 0.5).map(peak => peak.bin) == [bin]
+}
+
+test "an uncovered tone is measured from the edited bins" {
+  var spectrogram = plan_with(:hann).analyze(tone(256, 256.0, 2.3).map(sample => sample - 2048.0))
+  spectrogram.mute(Region { high: 1.0 })
+  spectrogram.apply_mask(cell => if cell.bin == 2 { 0.9 } else { 1.0 })
+  [peak] = spectrogram.peaks(whole_frame, 0.5) else panic("one tone has one peak")
+  expect peak.frequency.is_near(2.4614884, 1e-7) and peak.amplitude.is_near(0.9769383, 1e-7)
+}
+
+test "rebuilding and analyzing again uncovers a weak tone beside a muted one" {
+  (loud, weak) = (tone(1024, 256.0, 60.0), tone(1024, 256.0, 62.0, 0.1))
+  plan = plan_with(:hann)
+  var spectrogram = plan.analyze(List.filled_by(1024, n => loud[n] + weak[n]))
+  spectrogram.mute(Region { low: 59.0, high: 61.0 })
+  expect spectrogram.peaks(9, 0.05).is_empty()
+  expect plan.analyze(spectrogram.rebuild()).peaks(9, 0.05).map(peak => peak.bin) == [62]
 }
 
 test "a tone that's muted along with an offset isn't uncovered in the next bin" {

@@ -144,10 +144,12 @@ pub type Spectrogram {
   pub readonly signal_length: Size,
   pub readonly frames: List<List<Complex>>,
   baselines: List<Baseline>,
+  originals: Map<Int, List<Complex>>,  // What each edited frame held before its first edit.
 }
   claim @frames.size == @plan.framing.frame_count(@signal_length)
   claim every bins in @frames { bins.size == @plan.bin_count() }
   claim @baselines.size == @frames.size
+  claim every _, bins in @originals { bins.size == @plan.bin_count() }
 
 // Transforms a signal of any length. Frames that hang over its ends see the level that it rests at
 // near that end. Silence would turn an offset into a step, which reaches every bin.
@@ -174,7 +176,7 @@ pub fn Plan.analyze(self, signal: [F64]) -> Spectrogram fails BadSample {
     frames.push(bins)
   }
 
-  Spectrogram { plan: self, signal_length: signal.size, frames, baselines }
+  Spectrogram { plan: self, signal_length: signal.size, frames, baselines, originals: Map() }
 }
 
 // What frames see before a signal's first sample, and after its last.
@@ -218,6 +220,11 @@ pub spec fn Spectrogram.is_analysis_of(self, signal: [F64], plan: Plan) -> Bool 
     and @signal_length == signal.size
     and every frame, bins in @frames { plan.fft.transforms(plan.input_of(signal, frame), bins) }
     and every frame, bins in @frames { @baselines[frame].marks_tops_of(bins) }
+    and @is_unedited()
+}
+
+pub spec fn Spectrogram.is_unedited(self) -> Bool {
+  every frame, bins in @frames { identical(@unedited_bins(frame), bins) }
 }
 
 pub fn Plan.bin_count(self) -> Size { @framing.size / 2 + 1 }
