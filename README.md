@@ -93,7 +93,7 @@ You needn't subtract a sensor's resting level. Under the rectangular, Hamming, H
 - **The sine window** spreads an offset over all bins: about 2% of it at bin 5, 0.5% at bin 10, and a quarter as much at each doubling. That can bend or hide weak tones and give false tracks. **A custom window** spreads it as its own transform does, and has no such promise either. With these, subtract the offset first.
 
 ## What's proved, and what's tested
-These are proved for every input, for calls that return. The laws that span calls are in proved.stet and extent_laws.stet.
+These are proved for every input, for calls that return. The laws that span calls are in proved.stet, extent_laws.stet and peak_laws.stet.
 - **Plans.** A plan is accepted exactly if its arguments are valid, every sample gets a weight of at least 0.00001 in some frame, and the weights add up to that much. It's made from the size, hop and window that you passed. Working out a window's weights is only tested.
 - **Analyzing.** Every frame that touches the signal is kept, and is what the FFT gives for the samples there times the window. So every sample goes into some frame with a weight of at least 0.00001. The FFT itself, and the level that frames see past the ends, are only tested.
 - **Rebuilding.** The signal has exactly the original's length, even after an edit. Each sample is the sum of the inverse FFTs of all the frames that cover it, each in its place and times its inverse weight. That this undoes the analysis is only tested.
@@ -101,6 +101,7 @@ These are proved for every input, for calls that return. The laws that span call
 - **Extents** cover the signal from its first sample to its last and from 0 Hz to half the sample rate, and reach no farther. Each holds its cell's own time and frequency. Neighbors meet with no gap, and inside the signal that's halfway between their centers, within rounding. This is proved for sample rates from 1e-30 to 1e30. That bins are `sample_rate / size` hertz apart, and the seconds that `time` gives a frame, are only tested.
 - **A mask** is accepted exactly if every gain is from 0 to 1. Then each cell is multiplied by its own gain, and otherwise nothing changes. This covers a mask whose gain depends only on its cell. The amplitude that it's shown, and where in the extent its time and frequency lie, are only tested.
 - **A frame's peaks** are exactly its bins that stood above their neighbors before any edit, aren't muted and reach `min_amplitude`. There can be one more below bin 5, for a tone that an offset hid. Each comes once, with its frame's time. What counts as a tie or as a hidden tone, and the refined frequency and amplitude, are only tested.
+- **After any mutes and masks,** a peak that stood above its neighbors has exactly its unedited frequency and at most its unedited amplitude, if it's still there. If its own cell is unchanged, then so is the peak. That its amplitude follows its cell's gains is only tested.
 - **Tracks** hold only peaks that `peaks` returns, unaltered, and none twice. Each peak of a frame centered on the signal joins a track, and a track is left out only if it has fewer than `min_peaks`. Tracks come in the order that they start. Which frames beyond the signal's ends are needed too is only tested.
 - **Each step of a track** goes to a later frame and no earlier time, jumps at most `max_jump` and skips at most `max_gap` frames. That peaks are linked at all, and which ones, is only tested.
 

@@ -70,7 +70,9 @@ pub fn Spectrogram.peaks(self, frame: Int, min_amplitude: F64) -> List<Peak> {
   claim every peak in result { identical(peak.time, @time(frame)) }
   claim every bin: Int { result.count(peak => peak.bin == bin) <= 1 }
   claim every peak in result {
-    @stands_out(frame, peak.bin) and identical(peak, @peak_at(frame, peak.bin))
+    @stands_out(frame, peak.bin)
+      and @peak_at(frame, peak.bin) returns _
+      and identical(peak, @peak_at(frame, peak.bin))
   }
 
   claim every bin in 0..@frames[frame].size {
@@ -96,11 +98,12 @@ pub fn Spectrogram.peaks(self, frame: Int, min_amplitude: F64) -> List<Peak> {
 
     is_kept = baseline.is_top[bin] and bins[bin] != Complex {}
     is_uncovered = baseline.hidden_bin == bin
+      and not baseline.is_top[bin]
       and baseline.is_stronger(bins[bin].magnitude(), bins[bin - 1].magnitude())
     if not (is_kept or is_uncovered) { continue }
 
     // An uncovered tone had no peak to keep, so it's measured from the edited bins.
-    source = if baseline.is_top[bin] { unedited } else { bins[..] }
+    source = if is_kept { unedited } else { bins[..] }
     if @measure(frame, bin, source, min_amplitude) is some(peak) { peaks.push(peak) }
   }
 
@@ -116,6 +119,7 @@ inline fn Spectrogram.measure(self, frame: Int, bin: Int, source: [Complex], lea
   )
 
   spec peak = @peak_at(frame, bin)
+  claim if result is not none { @peak_at(frame, bin) returns _ }
   claim if peak.amplitude >= least { identical(result, some(peak)) } else { result is none }
 
   around = [source[bin - 1], source[bin], source[bin + 1]]
@@ -143,7 +147,7 @@ spec fn Spectrogram.stands_out(self, frame: Int, bin: Int) -> Bool {
 
   (baseline, bins) = (@baselines[frame], @frames[frame])
   if not (0 < bin < bins.size - 1) { return false }
-  if baseline.is_top.get(bin) == true and bins[bin] != Complex {} { return true }
+  if baseline.is_top.get(bin) == true { return bins[bin] != Complex {} }
 
   bin < 5
     and baseline.hidden_bin == bin
