@@ -1,5 +1,5 @@
 import math { tau }
-import ./src/models { cosine_windows, noise, sensor, tone }
+import ./src/models { cosine_windows, cosines, flat_top, noise, sensor, signals_agree, tone }
 
 // A tone that sounds from `start` to `end` seconds, and moves evenly between two frequencies.
 data Glide { from: F64, to: F64, start: F64 = 0.0, end: F64 = 1.0, amplitude: F64 = 1.0 }
@@ -308,6 +308,24 @@ test "muting just a tone's own bin leaves no track" {
   var spectrogram = analyze_sensor(sensor(0.0, [1003.0], 1.0))
   spectrogram.mute(Region { low: 995.0, high: 1005.0 })
   expect spectrogram.tracks(sensor_rules).size == 0
+}
+
+test "a window that splits a tone in two rebuilds it, but refuses to measure it" {
+  window = cosines(512, [each(0.3, 0.01), -1.0])
+  signal = sensor(0.0, [1000.0], 1.0)
+  spectrogram = analyze_sensor(signal, window)
+  expect signals_agree(spectrogram.rebuild(), signal, 1e-12)
+  expect spectrogram.tracks(sensor_rules) fails _
+  expect analyze_sensor([], window).tracks(sensor_rules) fails _
+}
+
+test "a flat top measures a tone" {
+  spectrogram = analyze_sensor(sensor(0.0, [1003.0], 1.0), cosines(512, flat_top))
+  tracks = spectrogram.tracks(TrackRules { ..sensor_rules, min_amplitude: 0.3, min_peaks: 5 })
+  expect tracks.map(track => track.peaks.size) == [63]
+  peak = tracks[0].peaks[31]
+  expect peak.time == 0.496
+  expect peak.frequency.is_near(1003.0, 0.05) and peak.amplitude.is_near(1.0, 0.005)
 }
 
 test "a beep at the very end has a track, even if frames don't overlap" {

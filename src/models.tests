@@ -39,6 +39,17 @@ pub fn tukey(size: Size, tapered: F64) -> Window {
   }))
 }
 
+// A custom window that's the sum of cosines with these factors, of 0, 1, 2 and more cycles.
+pub fn cosines(size: Size, factors: [F64]) -> Window {
+  :custom(List.filled_by(size, n => {
+    var weight = 0.0
+    for cycles, factor in factors { weight += factor * (tau * F64(cycles * n) / F64(size)).cos() }
+    weight
+  }))
+}
+
+pub const flat_top: List<F64> = [0.21557895, -0.41663158, 0.277263158, -0.083578947, 0.006947368]
+
 pub fn signals_agree(a: [F64], b: [F64], tolerance: F64) -> Bool {
   a.size == b.size and every n in 0..a.size { a[n].is_near(b[n], tolerance) }
 }
