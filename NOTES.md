@@ -2,7 +2,6 @@
 
 ## Open questions
 - Rule 6 doesn't hold within two bins of 0 Hz or of half the sample rate, where a tone merges with its mirror image. Should peaks there be left out? For now they're reported, and the README warns of them.
-- Nor does it hold under a custom window that gives a tone no one clear peak. Should `peaks` and `tracks` refuse such a window? For now they answer, even if that's two tracks at 40 times the tone's strength.
 - Should a peak have to stand well above the bins around it? For now it needn't, so one loud click in faint noise gives over a hundred short tracks. A threshold would also drop faint tones.
 - Should an offset be taken out under the sine window and custom ones, and a drift under any? For now both can give false tracks. So can a slow swing that cancels an offset, below bin 5.
 - Should muting a loud tone uncover a weak one that had no peak beside it? For now it doesn't, since that bin can't be told from the loud tone's flank (rule 8).
@@ -20,6 +19,7 @@
 7. A constant offset has no track of its own, and leaves my peaks from five bins above 0 Hz as they were, within rounding. That holds in every frame, at any length and after a mute, under every named window but the sine.
 8. A mute or a mask makes up no peak. It can only uncover a tone that an offset hid, below bin 5.
 9. No mute or mask moves a peak that I had, or makes it stronger. It keeps its exact frequency, and its amplitude is multiplied by its own cell's gains, within rounding. An uncovered tone had no peak, so it's measured from the edited bins.
+10. Under a custom window that can't be calibrated I get a refusal, never peaks or tracks, and I still get my signal back. No named window is refused at any size.
 
 ## Other rules
 - A sample that's NaN, or beyond 1e250 either way, is refused by its index, so that no sum overflows.
@@ -36,4 +36,4 @@
 - A gap allows no larger jump: `max_jump` limits each step, however many frames it spans.
 - Tracks that were heard in the frame before choose their peaks ahead of those in a gap. A tie goes to the lower frequency.
 - Tracks come in the order that they start, and from low to high if they start together. A track of one peak has a lifetime of 0.
-- A negative `min_amplitude`, `max_jump` or `max_gap` is refused by `tracks`.
+- A negative `min_amplitude`, `max_jump` or `max_gap` is refused by `tracks`, and that comes before refusing the window.

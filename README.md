@@ -44,7 +44,7 @@ Sizes and hops are in samples, times in seconds and frequencies in hertz. Amplit
 | `spectrogram.mute(region)` | Zeroes each cell that the region touches. A side that you leave out is open. |
 | `spectrogram.apply_mask(cell => gain)` | Scales each cell by a gain from 0 to 1, which you choose from its time, frequency and amplitude. |
 | `spectrogram.rebuild()` | Returns the signal, with your edits. |
-| `spectrogram.peaks(frame, min_amplitude)` | Returns one frame's peaks, with frequencies and amplitudes refined between bins. |
+| `spectrogram.peaks(frame, min_amplitude)` | Returns one frame's peaks, with frequencies and amplitudes refined between bins. It fails with `UnfitWindow` if a custom window can't be calibrated, and so does `tracks`. |
 | `spectrogram.tracks(rules)` | Links peaks into tracks. Besides `min_amplitude` and `max_jump`, the rules have `max_gap`, the frames in a row that a track may miss, and `min_peaks`, which drops short tracks. |
 | `track.peaks`, `first()`, `last()`, `strongest()`, `lifetime()` | A track's course. |
 
@@ -74,7 +74,11 @@ Near 0 Hz and half the sample rate, a tone meets its own mirror image. These are
 - **White noise** whose root mean square is a share `r` of the amplitude adds up to about `12 * r / sqrt(size)` to each: that many bins, and that share of the amplitude. It's tested up to `r = 0.05`.
 - **Within two bins of either end,** a tone can be missed, or be off by most of a bin and a fifth of its amplitude or more. Use a larger `size`.
 - **Other custom windows** are calibrated from their weights, and the usual ones are within 0.02 of a bin and 1% at 60 bins from either end. A steep decay, or a rectangle that's mostly padding, can be three times worse. The limit on noise doesn't cover them: under a flat top, noise can move a frequency 15 times as far.
-- **A custom window that gives a tone no one clear peak** can't be calibrated. It still rebuilds, but don't trust its peaks: one tone can come back as two, at many times its strength.
+
+## Custom windows that can't measure a tone
+A custom window can be calibrated if it gives a tone one clear peak: the nearest bin is the strongest of all, and the reading from that bin and its two neighbors rises as the tone does. Otherwise `peaks` and `tracks` fail with `UnfitWindow`, whatever the signal. The plan still analyzes, mutes, masks and rebuilds. No named window is refused, and nor are the usual Kaiser, Gaussian, Tukey, triangle and flat-top ones, apart from a few that measure badly in frames of about 20 samples or fewer.
+
+The rule doesn't make a window a good one. It tries 49 places of a tone against the three bins, and two against all the others: on a bin, and halfway between two. A window that passes can still have high side lobes, which give false peaks about as strong as the tone. The weights `0.6 - cos(10πn/size)` give two at 0.83 of it. And one that barely passes can be off by 0.3 of a bin, or more. So try a known tone under an unusual window.
 
 ## Peaks after a mute or a mask
 A peak keeps exactly the frequency that it had before any edit. Its amplitude is the one that it had, times every gain that its own cell has been given, within rounding. What you do to other cells doesn't change it, and muting a tone adds no track at the edge of the band. A peak goes when its own cell is muted, or its amplitude falls below `min_amplitude`.
@@ -100,6 +104,7 @@ These are proved for every input, for calls that return. The laws that span call
 - **Muting** zeroes exactly the cells whose extent touches the region, and leaves the others as they were. It's refused exactly if the region is backward or has a NaN, and then changes nothing.
 - **Extents** cover the signal from its first sample to its last and from 0 Hz to half the sample rate, and reach no farther. Each holds its cell's own time and frequency. Neighbors meet with no gap, and inside the signal that's halfway between their centers, within rounding. This is proved for sample rates from 1e-30 to 1e30. That bins are `sample_rate / size` hertz apart, and the seconds that `time` gives a frame, are only tested.
 - **A mask** is accepted exactly if every gain is from 0 to 1. Then each cell is multiplied by its own gain, and otherwise nothing changes. This covers a mask whose gain depends only on its cell. The amplitude that it's shown, and where in the extent its time and frequency lie, are only tested.
+- **Refusing a window.** `peaks` fails exactly if the plan found its window unfit, which is never so for a named one. `tracks` fails exactly then, or for a negative or NaN rule. Telling which custom windows are unfit is only tested.
 - **A frame's peaks** are exactly its bins that stood above their neighbors before any edit, aren't muted and reach `min_amplitude`. There can be one more below bin 5, for a tone that an offset hid. Each comes once, with its frame's time. What counts as a tie or as a hidden tone, and the refined frequency and amplitude, are only tested.
 - **After any mutes and masks,** a peak that stood above its neighbors has exactly its unedited frequency and at most its unedited amplitude, if it's still there. If its own cell is unchanged, then so is the peak. That its amplitude follows its cell's gains is only tested.
 - **Tracks** hold only peaks that `peaks` returns, unaltered, and none twice. Each peak of a frame centered on the signal joins a track, and a track is left out only if it has fewer than `min_peaks`. Tracks come in the order that they start. Which frames beyond the signal's ends are needed too is only tested.
@@ -111,6 +116,7 @@ These are only tested:
 - Muted tones vanish from the rebuilt signal.
 - A steady tone has its own frequency and strength, with noise and near both ends of the range, within the limits above.
 - After any edits, a peak has its old frequency, and its old amplitude times its cell's gains.
+- A custom window made of cosines is refused, or else finds a tone and nothing much stronger. The usual custom windows aren't refused.
 - A constant offset has no peaks and leaves those of tones alone, within the limits above.
 - A beep has a track wherever it lies in the signal, at any hop, under a flat window with any padding.
 - The closest track and peak are linked first, through gaps too. Tracks are compared with those of a slow version that tries every pair.

@@ -8,10 +8,10 @@ part of stft
 // shape. So this covers any number of them, in any order.
 pub proof fn edits_keep_peaks(original: Spectrogram, edited: Spectrogram, frame: Int, least: F64) {
   require original.is_unedited(), edited.has_shape_of(original)
-  require 0 <= frame < original.frames.size, least >= 0.0
+  require 0 <= frame < original.frames.size, least >= 0.0, original.plan.measures_tones
 
-  claim every before in original.peaks(frame, least) {
-    every after in edited.peaks(frame, least) {
+  claim every before in original.find_peaks(frame, least) {
+    every after in edited.find_peaks(frame, least) {
       if after.bin == before.bin and original.was_top(frame, before.bin) {
         is_spared = identical(edited.frames[frame][before.bin], original.frames[frame][before.bin])
         identical(after.frequency, before.frequency)

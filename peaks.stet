@@ -6,6 +6,15 @@ part of stft
 // bins. `amplitude` is in the signal's units, so a sine that swings from -3 to 3 has amplitude 3.
 pub data Peak { frame: Int, bin: Int, time: F64, frequency: F64, amplitude: F64 }
 
+// The plan's custom window can't be calibrated, so any peaks would be false. It still rebuilds.
+pub data UnfitWindow {}
+
+UnfitWindow is Shown {
+  fn text(self) -> Text {
+    "the custom window can't be calibrated to measure a tone, so use another for peaks or tracks"
+  }
+}
+
 // Where a frame's tones lie. It's measured before any edit, since the first bin that a mute spares
 // on a tone's flank looks just like a tone.
 data Baseline {
@@ -63,8 +72,19 @@ fn Baseline.is_crest(self, below: F64, middle: F64, above: F64) -> Bool {
 // Bins that differ only by rounding count as equal. Muting an offset can uncover one more.
 //
 // Edits don't move a peak that was there before them, and only its own cell's gains weaken it.
-pub fn Spectrogram.peaks(self, frame: Int, min_amplitude: F64) -> List<Peak> {
+pub fn Spectrogram.peaks(self, frame: Int, min_amplitude: F64) -> List<Peak> fails UnfitWindow {
   require 0 <= frame < @frames.size, not min_amplitude.is_nan()
+
+  claim succeeds == @plan.measures_tones
+  claim if succeeds { identical(result, @find_peaks(frame, min_amplitude)) }
+
+  if not @plan.measures_tones { fail UnfitWindow {} }
+  @find_peaks(frame, min_amplitude)
+}
+
+fn Spectrogram.find_peaks(self, frame: Int, min_amplitude: F64) -> List<Peak> {
+  require 0 <= frame < @frames.size, not min_amplitude.is_nan()
+  proved require @plan.measures_tones
 
   claim every peak in result { peak.frame == frame and peak.amplitude >= min_amplitude }
   claim every peak in result { identical(peak.time, @time(frame)) }

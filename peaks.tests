@@ -123,7 +123,7 @@ test "a huge tone is scaled by gains whose product is too small for a float" {
 // With a hop of 1, the work grows as the square of the size.
 type FewWeights = List<u8> where it.size <= 32
 
-test "under any window, a peak is finite and within half a bin of its own" (
+test "under any window that has peaks, a peak is finite and within half a bin of its own" (
   rest: FewWeights,
   seed: u8,
 ) {
@@ -131,7 +131,8 @@ test "under any window, a peak is finite and within half a bin of its own" (
   plan = Plan(F64(weights.size), weights.size, 1, :custom(weights))
   spectrogram = plan.analyze(noise(8, seed))
   for frame in 0..spectrogram.frames.size {
-    for peak in spectrogram.peaks(frame, 0.0) {
+    peaks = spectrogram.peaks(frame, 0.0) catch UnfitWindow(_) { return }
+    for peak in peaks {
       expect peak.frequency.is_near(F64(peak.bin), 0.5) and peak.amplitude.is_finite()
     }
   }

@@ -12,7 +12,7 @@ import ./src/complex
 import ./src/framing { Framing }
 import ./src/level { resting_level }
 import ./src/real_fft { RealFft }
-import ./src/refiner { Refined, Refiner }
+import ./src/refiner { Refined, Refiner, has_one_peak }
 import ./src/window as windows {
   Reach, first_lost_offset, inverse_weights_of, keeps_offset, weights_of,
 }
@@ -55,6 +55,7 @@ pub type Plan {
   inverse_weights: List<F64>,
   fft: RealFft,
   refiner: Refiner,
+  measures_tones: Bool,
 }
   claim @sample_rate.is_finite() and @sample_rate > 0.0
   claim @weights.size == @framing.size and @inverse_weights.size == @framing.size
@@ -69,6 +70,8 @@ pub fn Plan.new(sample_rate: F64, size: Int, hop: Int, window: Window = :hann) -
   claim if succeeds {
     result.sample_rate == sample_rate and result.is_for(size, hop, window)
   }
+
+  claim if succeeds and window is not :custom(_) { result.measures_tones }
 
   if not (sample_rate.is_finite() and sample_rate > 0.0) { fail :bad_sample_rate }
   if size < 1 { fail :bad_size }
@@ -86,6 +89,10 @@ pub fn Plan.new(sample_rate: F64, size: Int, hop: Int, window: Window = :hann) -
   weight_sum = math.sum(weights)
   if weight_sum < windows.min_weight { fail :not_a_taper }
 
+  // A named window only fails to calibrate in a frame that's too small to have peaks.
+  refiner = Refiner(weights)
+  measures_tones = window is not :custom(_) or (refiner.is_calibrated and has_one_peak(weights))
+
   inverse_weights = inverse_weights_of(weights, hop)
   Plan {
     sample_rate,
@@ -96,7 +103,8 @@ pub fn Plan.new(sample_rate: F64, size: Int, hop: Int, window: Window = :hann) -
     above_offset: AboveOffset(window, weights),
     inverse_weights,
     fft: RealFft(size),
-    refiner: Refiner(weights),
+    refiner,
+    measures_tones,
   }
 }
 
@@ -122,6 +130,8 @@ pub spec fn Plan.is_for(self, size: Int, hop: Int, window: Window) -> Bool {
     and identical(@inverse_weights, inverse_weights_of(@weights, hop))
     and identical(@fft, RealFft(size))
     and identical(@refiner, Refiner(@weights))
+    and @measures_tones
+      == (window is not :custom(_) or (@refiner.is_calibrated and has_one_peak(@weights)))
 }
 
 // Samples beyond this are refused. It leaves room for the sums in a transform of any size.

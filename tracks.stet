@@ -40,8 +40,12 @@ pub fn Track.lifetime(self) -> F64 { @last().time - @first().time }
 
 // Follows the tones from the signal's first sample to its last. Tracks come in the order that they
 // start, and from low to high if they start together.
-pub fn Spectrogram.tracks(self, rules: TrackRules) -> List<Track> fails RulesError {
-  claim succeeds == (rules.min_amplitude >= 0.0 and rules.max_jump >= 0.0 and rules.max_gap >= 0)
+pub fn Spectrogram.tracks(self, rules: TrackRules) -> List<Track> fails RulesError | UnfitWindow {
+  claim succeeds
+    == (rules.min_amplitude >= 0.0
+      and rules.max_jump >= 0.0
+      and rules.max_gap >= 0
+      and @plan.measures_tones)
   claim if succeeds {
     every track in result { track.obeys(rules) and track.peaks.size >= rules.min_peaks }
   }
@@ -69,9 +73,10 @@ pub fn Spectrogram.tracks(self, rules: TrackRules) -> List<Track> fails RulesErr
 
   claim if succeeds { is_in_order(result) }
 
-  if not (rules.min_amplitude >= 0.0) { fail :bad_min_amplitude }
-  if not (rules.max_jump >= 0.0) { fail :bad_max_jump }
-  if rules.max_gap < 0 { fail :bad_max_gap }
+  if not (rules.min_amplitude >= 0.0) { fail RulesError.bad_min_amplitude }
+  if not (rules.max_jump >= 0.0) { fail RulesError.bad_max_jump }
+  if rules.max_gap < 0 { fail RulesError.bad_max_gap }
+  if not @plan.measures_tones { fail UnfitWindow {} }
 
   tracks = @all_tracks(rules)
   prove every track in tracks { track.never_runs_backward() } by {
@@ -84,6 +89,7 @@ pub fn Spectrogram.tracks(self, rules: TrackRules) -> List<Track> fails RulesErr
 // Returns the tracks of any length, in no particular order.
 fn Spectrogram.all_tracks(self, rules: TrackRules) -> List<Track> {
   require rules.max_gap >= 0
+  proved require @plan.measures_tones
 
   claim every track in result { track.obeys(rules) and @has_peaks_of(track, rules) }
   claim @is_covered_by(result, rules)
@@ -121,6 +127,7 @@ fn Spectrogram.all_tracks(self, rules: TrackRules) -> List<Track> {
 
 fn Spectrogram.peaks_to_link(self, frame: Int, rules: TrackRules) -> List<Peak> {
   require 0 <= frame < @frames.size
+  proved require @plan.measures_tones
 
   claim every peak in result { peak.frame == frame and @has_peak(peak, rules) }
   claim every peak: Peak {
@@ -133,7 +140,7 @@ fn Spectrogram.peaks_to_link(self, frame: Int, rules: TrackRules) -> List<Peak> 
     }
   }
 
-  if @is_tracked(frame) { @peaks(frame, rules.min_amplitude) } else { [] }
+  if @is_tracked(frame) { @find_peaks(frame, rules.min_amplitude) } else { [] }
 }
 
 // A frame that's centered outside the signal only counts if the next one inward misses that end.
@@ -284,8 +291,9 @@ pub spec fn Spectrogram.has_peak(self, peak: Peak, rules: TrackRules) -> Bool {
   0 <= peak.frame < @frames.size
     and @is_tracked(peak.frame)
     and not rules.min_amplitude.is_nan()
-    and @peaks(peak.frame, rules.min_amplitude) returns _
-    and is_among(peak, @peaks(peak.frame, rules.min_amplitude))
+    and @plan.measures_tones
+    and @find_peaks(peak.frame, rules.min_amplitude) returns _
+    and is_among(peak, @find_peaks(peak.frame, rules.min_amplitude))
 }
 
 pub spec fn Spectrogram.has_peaks_of(self, track: Track, rules: TrackRules) -> Bool {

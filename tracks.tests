@@ -315,8 +315,32 @@ test "a window that splits a tone in two rebuilds it, but refuses to measure it"
   signal = sensor(0.0, [1000.0], 1.0)
   spectrogram = analyze_sensor(signal, window)
   expect signals_agree(spectrogram.rebuild(), signal, 1e-12)
-  expect spectrogram.tracks(sensor_rules) fails _
-  expect analyze_sensor([], window).tracks(sensor_rules) fails _
+  expect spectrogram.tracks(sensor_rules) fails UnfitWindow {}
+  expect analyze_sensor([], window).tracks(sensor_rules) fails UnfitWindow {}
+  for frame in 0..spectrogram.frames.size {
+    expect spectrogram.peaks(frame, 0.05) fails UnfitWindow {}
+  }
+}
+
+test "an unfit window still mutes and masks" {
+  signal = sensor(0.0, [1000.0], 1.0)
+  var spectrogram = analyze_sensor(signal, cosines(512, [0.3, -1.0]))
+  spectrogram.apply_mask(_ => 0.5)
+  expect signals_agree(spectrogram.rebuild(), signal.map(sample => sample / 2.0), 1e-12)
+  spectrogram.mute(Region {})
+  expect spectrogram.rebuild() == List.filled(8000, 0.0)
+  expect spectrogram.tracks(sensor_rules) fails UnfitWindow {}
+}
+
+test "a window that copies a tone to far bins is refused, if a copy is as strong as the tone" {
+  window = cosines(512, [each(0.3, 0.5), 0.0, 0.0, 0.0, 0.0, -1.0])
+  expect analyze_sensor([], window).tracks(sensor_rules) fails UnfitWindow {}
+}
+
+test "weaker copies are still reported" {
+  spectrogram =
+    analyze_sensor(sensor(0.0, [1000.0], 1.0), cosines(512, [0.6, 0.0, 0.0, 0.0, 0.0, -1.0]))
+  expect spectrogram.peaks(9, 0.8).map(peak => peak.bin) == [59, 64, 69]
 }
 
 test "a flat top measures a tone" {

@@ -5,9 +5,10 @@
 // parabola says for known tones takes the bias out.
 
 import ./complex { Complex }
+import ./real_fft { RealFft }
 
 // Tones from 0 to half a bin above a bin's center, in order of both `offset` and `estimate`.
-pub type Refiner { fit: Fit, known: List<KnownTone> }
+pub type Refiner { pub readonly is_calibrated: Bool, fit: Fit, known: List<KnownTone> }
 
 // What the parabola goes through. Magnitudes follow a glide best. But under a window with little
 // taper, a neighboring bin passes through 0 as a tone moves, and only its phase shows which side of
@@ -48,7 +49,7 @@ pub fn Refiner.new(weights: [F64]) -> Refiner {
   // The table can't be read backward, so the parabola's estimate stands.
   gain = responses[0][1].magnitude()
   known = offsets.map(offset => KnownTone { offset, estimate: offset, gain })
-  Refiner { fit: :magnitudes, known }
+  Refiner { is_calibrated: false, fit: :magnitudes, known }
 }
 
 // Takes three bins and their magnitudes, of which the middle one is the largest.
@@ -115,7 +116,19 @@ fn calibrate(fit: Fit, offsets: [F64], responses: [[Complex; 3]]) -> Refiner? {
     known.push(KnownTone { offset: offsets[at], estimate, gain: height })
   }
 
-  Refiner { fit, known }
+  Refiner { is_calibrated: true, fit, known }
+}
+
+// A tone that's on a bin, or halfway between two, is weaker in every farther bin. Calibrating only
+// looks at three bins, so it would miss a copy of the tone beyond them.
+pub fn has_one_peak(weights: [F64]) -> Bool {
+  // Padding gives the window's response at every half bin.
+  fft = RealFft(2 * weights.size)
+  bins = fft.bins_of(weights + List.filled(weights.size, 0.0), fft.scratch())
+  gains = bins.map(value => value.magnitude())
+
+  // The margin keeps rounding from deciding a tie.
+  every half_bins in 2..gains.size { gains[half_bins] < (1.0 - 1e-9) * gains[half_bins % 2] }
 }
 
 // What a tone of amplitude 1 gives three bins in a row, if it's `offset` bins above the middle one.

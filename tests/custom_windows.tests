@@ -1,7 +1,7 @@
 // A window either measures a tone or is refused, and the usual ones are never refused.
 
 import math { tau }
-import stft { Plan, TrackRules, Window }
+import stft { Plan, TrackRules, UnfitWindow, Window }
 import ../src/models { cosines, flat_top, named_windows, tone, tukey }
 
 const rules = TrackRules { min_amplitude: 0.0, max_jump: 0.0 }
@@ -23,7 +23,7 @@ test "a custom window is refused, or finds a tone and nothing much stronger" (
   (factors[0], factors[near.0], factors[far.0]) = (F64(level), F64(near.1), F64(far.1))
   plan = Plan(256.0, 256, 128, cosines(256, factors)) catch :unrecoverable(_) { return }
   frequency = 64.0 + F64(between) / 10.0
-  tracks = plan.analyze(tone(256, 256.0, frequency)).tracks(rules) catch _ { return }
+  tracks = plan.analyze(tone(256, 256.0, frequency)).tracks(rules) catch UnfitWindow(_) { return }
 
   peaks = tracks.flat_map(track => track.peaks).filter(peak => peak.time == 0.5)
   expect peaks.any(
