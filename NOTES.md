@@ -1,13 +1,7 @@
 # Notes
 
 ## Open questions
-- Rule 6 doesn't hold within two bins of 0 Hz or of half the sample rate, where a tone merges with its mirror image. Should peaks there be left out? For now they're reported, and the README warns of them.
-- Should a peak have to stand well above the bins around it? For now it needn't, so one loud click in faint noise gives over a hundred short tracks. A threshold would also drop faint tones.
-- Should an offset be taken out under the sine window and custom ones, and a drift under any? For now both can give false tracks. So can a slow swing that cancels an offset, below bin 5.
-- Should muting a loud tone uncover a weak one that had no peak beside it? For now it doesn't, since that bin can't be told from the loud tone's flank (rule 8).
-- Should times follow a lopsided custom window's weight? For now they're the frame's center, so they can be up to half a frame off.
-- Does anyone need to track noise with a long `max_gap` and a small `max_jump`? For now that's slow, since every frame visits every track that's in a gap.
-- Should `size` have a limit? For now one that's too large for memory stops the program, and isn't refused.
+- Should a tone that muting an offset uncovered keep its frequency through later edits? For now it doesn't: it had no peak before any edit, so it's measured from the edited bins each time (rule 9).
 
 ## Rules that must always hold
 1. A window and hop that would lose any sample of my signal are refused.
@@ -15,7 +9,7 @@
 3. Muting zeroes the cells in the region that I named, and leaves the rest of the transform alone.
 4. Each peak joins at most one track.
 5. No track jumps farther than I allow, and none runs backward in time.
-6. A steady tone is reported at its own frequency and strength, even if it falls between two bins.
+6. A steady tone is reported at its own frequency and strength, even if it falls between two bins. That holds within the README's errors, in frames that the tone fills, two bins or more from 0 Hz and from half the sample rate, and clear of other tones and of an offset's or a drift's leakage. Under an unusual custom window, it's only as good as that window. After an edit, rule 9 gives its strength.
 7. A constant offset has no track of its own, and leaves my peaks from five bins above 0 Hz as they were, within rounding. That holds in every frame, at any length and after a mute, under every named window but the sine.
 8. A mute or a mask makes up no peak. It can only uncover a tone that an offset hid, below bin 5.
 9. No mute or mask moves a peak that I had, or makes it stronger. It keeps its exact frequency, and its amplitude is multiplied by its own cell's gains, within rounding. An uncovered tone had no peak, so it's measured from the edited bins.
@@ -30,10 +24,15 @@
 - Tracks leave such a frame out, unless the next one inward doesn't reach that end of the signal with a weight of 0.00001. So a track can start or end up to half a frame outside the signal.
 - A region that's backward or has a NaN is refused. One that lies outside the signal mutes nothing.
 - A region's side that lies exactly halfway between two cells mutes both. The last bin reaches to exactly half the sample rate, even if the size is odd.
-- The first and last bins are never peaks.
+- The first and last bins are never peaks. Other peaks within two bins of either end are reported, though a tone there merges with its mirror image.
+- A peak needn't stand well above its neighbors.
+- A drift isn't taken out, nor is an offset under the sine window or a custom one. Both can give false tracks, and so can a slow swing that cancels an offset, below bin 5.
+- Muting a loud tone doesn't uncover a weak one that had no peak beside it.
+- A time is the frame's center, even if that's outside the signal or the window is lopsided.
 - In finding peaks, two bins count as equal if they differ by no more than one part in ten million, or 1e-14 of the frame's unedited bin 0. So a lone click away from the signal's ends has no peaks, and nor has the rounding of an offset.
 - A track takes the nearest frequency, with no regard to its slope, so two that cross may swap, or one may end and start again.
 - A gap allows no larger jump: `max_jump` limits each step, however many frames it spans.
 - Tracks that were heard in the frame before choose their peaks ahead of those in a gap. A tie goes to the lower frequency.
 - Tracks come in the order that they start, and from low to high if they start together. A track of one peak has a lifetime of 0.
 - A negative `min_amplitude`, `max_jump` or `max_gap` is refused by `tracks`, and that comes before refusing the window.
+- Tracking noise with a long `max_gap` may be slow, and `size` has no limit.
