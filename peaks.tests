@@ -209,8 +209,9 @@ fn expect_same_peaks(size: Size, length: Size, sound: Sound, offset: F64, change
       found = raised.peaks(frame, 0.00123).filter(peak => peak.bin >= 5)
       expect found.map(peak => peak.bin) == expected.map(peak => peak.bin)
       for at, peak in found {
-        // The flatter a peak is, the farther the same rounding moves its top.
-        around = plain.frames[frame][peak.bin - 1..peak.bin + 2].map(value => value.magnitude())
+        // The flatter a peak was, the farther the same rounding moves its top.
+        around =
+          plain.unedited_bins(frame)[peak.bin - 1..peak.bin + 2].map(value => value.magnitude())
         shift = 1e-6 + rounding / (2.0 * around[1] - around[0] - around[2])
         expect peak.frequency.is_near(expected[at].frequency, shift)
         expect peak.amplitude.is_near(expected[at].amplitude, shift * peak.amplitude)
@@ -235,6 +236,7 @@ test "an offset doesn't tip bins that nearly tie, or are nearly empty" {
   expect_same_peaks(46, 86, :click(85), -1842.9)
   expect_same_peaks(48, 86, :half_bins(34), -2587.95)
   expect_same_peaks(46, 46, :half_bins(34), 2999.99, :fade_below(22))
+  expect_same_peaks(46, 3, :click(44), -915.44, :mute_band(0, 21))
 }
 
 test "a constant has no peaks in any bin, however it's edited" (
