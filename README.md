@@ -106,7 +106,7 @@ These are proved for every input, for calls that return. The laws that span call
 - **A mask** is accepted exactly if every gain is from 0 to 1. Then each cell is multiplied by its own gain, and otherwise nothing changes. This covers a mask whose gain depends only on its cell. The amplitude that it's shown, and where in the extent its time and frequency lie, are only tested.
 - **Refusing a window.** `peaks` fails exactly if the plan found its window unfit, which is never so for a named one. `tracks` fails exactly then, or for a negative or NaN rule. Telling which custom windows are unfit is only tested.
 - **A frame's peaks** are exactly its bins that stood above their neighbors before any edit, aren't muted and reach `min_amplitude`. There can be one more below bin 5, for a tone that an offset hid. Each comes once, with its frame's time. What counts as a tie or as a hidden tone, and the refined frequency and amplitude, are only tested.
-- **After any mutes and masks,** a peak that stood above its neighbors has exactly its unedited frequency and at most its unedited amplitude, if it's still there. If its own cell is unchanged, then so is the peak. That its amplitude follows its cell's gains is only tested.
+- **After any mutes and masks,** a peak that stood above its neighbors has exactly its unedited frequency and at most its unedited amplitude, if it's still there at the same `min_amplitude`, of 0 or more. If its own cell is unchanged, then so is the peak. That its amplitude follows its cell's gains is only tested.
 - **Tracks** hold only peaks that `peaks` returns, unaltered, and none twice. Each peak of a frame centered on the signal joins a track, and a track is left out only if it has fewer than `min_peaks`. Tracks come in the order that they start. Which frames beyond the signal's ends are needed too is only tested.
 - **Each step of a track** goes to a later frame and no earlier time, jumps at most `max_jump` and skips at most `max_gap` frames. That peaks are linked at all, and which ones, is only tested.
 
