@@ -1,7 +1,7 @@
 # Notes
 
 ## Open questions
-- Should a tone that muting an offset uncovered keep its frequency through later edits? For now it doesn't: it had no peak before any edit, so it's measured from the edited bins each time (rule 9).
+None.
 
 ## Rules that must always hold
 1. A window and hop that would lose any sample of my signal are refused.
@@ -12,8 +12,10 @@
 6. A steady tone is reported at its own frequency and strength, even if it falls between two bins. That holds within the README's errors, in frames that the tone fills, two bins or more from 0 Hz and from half the sample rate, and clear of other tones and of an offset's or a drift's leakage. Under an unusual custom window, it's only as good as that window. After an edit, rule 9 gives its strength.
 7. A constant offset has no track of its own, and leaves my peaks from five bins above 0 Hz as they were, within rounding. That holds in every frame, at any length and after a mute, under every named window but the sine.
 8. A mute or a mask makes up no peak. It can only uncover a tone that an offset hid, below bin 5.
-9. No mute or mask moves a peak that I had, or makes it stronger. It keeps its exact frequency, and its amplitude is multiplied by its own cell's gains, within rounding. An uncovered tone had no peak, so it's measured from the edited bins.
+9. No mute or mask moves a peak that I had, or makes it stronger. It keeps its exact frequency, and its amplitude is multiplied by its own cell's gains, within rounding. An uncovered tone had no peak, so it's measured from the edited bins each time.
 10. Under a custom window that can't be calibrated I get a refusal, never peaks or tracks, and I still get my signal back. No named window is refused at any size.
+11. When I follow, no peak lies farther from its track's course than I allow.
+12. A blended peak never steers a course or counts as the strongest. Unless I follow, no peak is blended.
 
 ## Other rules
 - A sample that's NaN, or beyond 1e250 either way, is refused by its index, so that no sum overflows.
@@ -30,9 +32,13 @@
 - Muting a loud tone doesn't uncover a weak one that had no peak beside it.
 - A time is the frame's center, even if that's outside the signal or the window is lopsided.
 - In finding peaks, two bins count as equal if they differ by no more than one part in ten million, or 1e-14 of the frame's unedited bin 0. So a lone click away from the signal's ends has no peaks, and nor has the rounding of an offset.
-- A track takes the nearest frequency, with no regard to its slope, so two that cross may swap, or one may end and start again.
-- A gap allows no larger jump: `max_jump` limits each step, however many frames it spans.
+- Unless I follow, a track takes the nearest frequency, with no regard to its slope, so two that cross may swap, or one may end and start again.
+- A gap allows no larger jump: `max_jump` limits each step, however many frames it spans, even over a crossing.
 - Tracks that were heard in the frame before choose their peaks ahead of those in a gap. A tie goes to the lower frequency.
+- When I follow, settled tracks choose ahead of the rest, and the line above applies within each kind. The least stray is linked first. A tie goes to the lower peak, then the lower course, then the older track.
+- A blended peak counts as hearing its track, and the next jump is measured from it.
+- Crossings are judged before a frame's peaks are linked, among all settled tracks that haven't ended, even those later dropped as too short. Each limit includes its own value. Parallel courses never meet, unless they're the same line.
+- A muted frame is missed like any other: it's excused if the track is crossing, and otherwise counts toward `max_gap`.
 - Tracks come in the order that they start, and from low to high if they start together. A track of one peak has a lifetime of 0.
-- A negative `min_amplitude`, `max_jump` or `max_gap` is refused by `tracks`, and that comes before refusing the window.
+- A negative or NaN `min_amplitude`, `max_jump` or `max_gap` is refused by `tracks`. Next, so is such a setting for following, or a `memory` under 2. Both come before refusing the window.
 - Tracking noise with a long `max_gap` may be slow, and `size` has no limit.
