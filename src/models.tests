@@ -3,6 +3,7 @@
 import math { tau }
 import random
 import ./complex { Complex }
+import ./course { Line, Point }
 import ./window { Window }
 
 // Returns samples that are spread evenly from -1 to 1.
@@ -21,6 +22,25 @@ pub fn slow_bin(values: [Complex], bin: Int) -> Complex {
   }
 
   Complex { re, im }
+}
+
+// The least-squares line, straight from its definition. With one point, it's level.
+pub fn slow_line(points: [Point]) -> Line {
+  var total_frame = 0.0, total_frequency = 0.0
+  for point in points {
+    total_frame += point.frame
+    total_frequency += point.frequency
+  }
+
+  count = F64(points.size)
+  mean = Point { frame: total_frame / count, frequency: total_frequency / count }
+  var covariance = 0.0, variance = 0.0
+  for point in points {
+    covariance += (point.frame - mean.frame) * (point.frequency - mean.frequency)
+    variance += (point.frame - mean.frame).powi(2)
+  }
+
+  Line { through: mean, slope: if points.size == 1 { 0.0 } else { covariance / variance } }
 }
 
 pub fn is_close(a: Complex, b: Complex) -> Bool {
