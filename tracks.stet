@@ -6,12 +6,13 @@ import ./src/pairing { End, pair_closest }
 
 pub data TrackRules {
   min_amplitude: F64,  // Weaker peaks are ignored.
-  max_jump: F64,       // The most hertz from one of a track's peaks to the next, even across a gap.
-  max_gap: Int = 0,    // The most frames in a row that a track may miss.
+  max_jump: F64,  // The most hertz from one of a track's peaks to the next, even across a gap.
+  max_gap: Int = 0,  // The most frames in a row that a track may miss.
   min_peaks: Int = 1,  // Shorter tracks are left out.
+  following: Following? = none,  // Links peaks by each track's course, and not by its last peak.
 }
 
-pub type RulesError = bad_min_amplitude | bad_max_jump | bad_max_gap
+pub type RulesError = bad_min_amplitude | bad_max_jump | bad_max_gap | bad_max_stray | bad_memory
 
 RulesError is Shown {
   fn text(self) -> Text {
@@ -20,6 +21,8 @@ RulesError is Shown {
         "min_amplitude must be 0 or more, in the signal's units and not decibels"
       :bad_max_jump => "max_jump must be 0 or more"
       :bad_max_gap => "max_gap must be 0 or more"
+      :bad_max_stray => "max_stray must be 0 or more"
+      :bad_memory => "memory must be 2 or more"
     }
   }
 }
@@ -76,6 +79,7 @@ pub fn Spectrogram.tracks(self, rules: TrackRules) -> List<Track> fails RulesErr
   if not (rules.min_amplitude >= 0.0) { fail RulesError.bad_min_amplitude }
   if not (rules.max_jump >= 0.0) { fail RulesError.bad_max_jump }
   if rules.max_gap < 0 { fail RulesError.bad_max_gap }
+  if rules.following is some(following) { following.check() }
   if not @plan.measures_tones { fail UnfitWindow {} }
 
   tracks = @all_tracks(rules)
@@ -88,6 +92,16 @@ pub fn Spectrogram.tracks(self, rules: TrackRules) -> List<Track> fails RulesErr
 
 // Returns the tracks of any length, in no particular order.
 fn Spectrogram.all_tracks(self, rules: TrackRules) -> List<Track> {
+  proved require @plan.measures_tones
+
+  match rules.following {
+    some(following) => @followed_tracks(rules, following)
+    none => @nearest_tracks(rules)
+  }
+}
+
+// Each track takes the peak that's nearest to its last one.
+fn Spectrogram.nearest_tracks(self, rules: TrackRules) -> List<Track> {
   require rules.max_gap >= 0
   proved require @plan.measures_tones
 
