@@ -4,7 +4,14 @@ part of stft
 
 // A tone in one frame. `bin` is where it's strongest, and `frequency` is refined to lie between
 // bins. `amplitude` is in the signal's units, so a sine that swings from -3 to 3 has amplitude 3.
-pub data Peak { frame: Int, bin: Int, time: F64, frequency: F64, amplitude: F64 }
+pub data Peak {
+  frame: Int,
+  bin: Int,
+  time: F64,
+  frequency: F64,
+  amplitude: F64,
+  is_blended: Bool = false,  // A followed track took it while crossing, so two tones may share it.
+}
 
 // The plan's custom window can't be calibrated, so any peaks would be false. It still rebuilds.
 pub data UnfitWindow {}

@@ -12,7 +12,14 @@ pub data TrackRules {
   following: Following? = none,  // Links peaks by each track's course, and not by its last peak.
 }
 
-pub type RulesError = bad_min_amplitude | bad_max_jump | bad_max_gap | bad_max_stray | bad_memory
+pub type RulesError =
+  | bad_min_amplitude
+  | bad_max_jump
+  | bad_max_gap
+  | bad_max_stray
+  | bad_memory
+  | bad_crossing_width
+  | bad_max_crossing
 
 RulesError is Shown {
   fn text(self) -> Text {
@@ -23,6 +30,8 @@ RulesError is Shown {
       :bad_max_gap => "max_gap must be 0 or more"
       :bad_max_stray => "max_stray must be 0 or more"
       :bad_memory => "memory must be 2 or more"
+      :bad_crossing_width => "crossing_width must be 0 or more"
+      :bad_max_crossing => "max_crossing must be 0 or more"
     }
   }
 }
@@ -34,8 +43,9 @@ pub fn Track.first(self) -> Peak { @peaks[0] }
 
 pub fn Track.last(self) -> Peak { @peaks[@peaks.size - 1] }
 
+// The strongest peak that isn't blended.
 pub fn Track.strongest(self) -> Peak {
-  @peaks.max_by(peak => peak.amplitude) else panic("a track has a peak")
+  @peaks.max_by(peak => (not peak.is_blended, peak.amplitude)) else panic("a track has a peak")
 }
 
 // The seconds from the first peak to the last.
