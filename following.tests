@@ -1,5 +1,6 @@
 import math { tau }
-import ./src/models { cosines }
+import ./src/course { Line }
+import ./src/models { cosines, noise, slow_line }
 
 // A tone of `amplitude` that starts at `from` hertz, and gains `slope` hertz a second.
 data Sweep { amplitude: F64, from: F64, slope: F64 = 0.0 }
@@ -174,4 +175,170 @@ test "with good settings, an empty signal has no tracks and an unfit window is r
   expect Plan(8000.0, 512, 128, cosines(512, [0.3, -1.0]))
     .analyze([])
     .tracks(rules) fails UnfitWindow {}
+}
+
+test "muted frames are excused while a track is crossing" {
+  var spectrogram = sweeping(4, glide_and_hum)
+  spectrogram.mute(Region { start: 1.5, end: 2.5 })
+  expect spectrogram.tracks(followed()).map(times_of) == [(0.0, 3.984), (0.0, 3.984)]
+}
+
+// A track in the slow model, with the frames that it has missed since its last peak.
+data SlowTrack { peaks: List<Peak>, counted: Int = 0, excused: Int = 0 }
+
+fn clear_points(peaks: [Peak]) -> List<Point> {
+  peaks
+    .filter(peak => not peak.is_blended)
+    .map(peak => Point { frame: F64(peak.frame), frequency: peak.frequency })
+}
+
+fn slow_course(peaks: [Peak], memory: Int) -> Line {
+  slow_line(clear_points(peaks).last_items(memory))
+}
+
+fn lines_cross(a: Line, b: Line, frame: F64, width: F64, max_crossing: Int) -> Bool {
+  distance = (a.at(frame) - b.at(frame)).abs()
+  distance <= width
+    and (distance == 0.0 or distance / (a.slope - b.slope).abs() <= F64(max_crossing) / 2.0)
+}
+
+// Follows tracks in the ticket's words, by fitting each course afresh and trying every pair.
+fn slow_following(
+  spectrogram: Spectrogram,
+  rules: TrackRules,
+  following: Following,
+) -> List<List<Peak>> {
+  var tracks = List<SlowTrack>()
+  for frame in 0..spectrogram.frames.size {
+    duration = F64(spectrogram.signal_length) / spectrogram.plan.sample_rate
+    if not (0.0 <= spectrogram.time(frame) < duration) { continue }
+
+    open = List.filled_by(tracks.size, at => at).filter(at => tracks[at].counted <= rules.max_gap)
+    settled = open.filter(at => clear_points(tracks[at].peaks).size >= following.memory)
+    courses = tracks.map(track => slow_course(track.peaks, following.memory))
+    width = following.crossing_width * spectrogram.plan.bin_width()
+    crossing = settled.filter(at => settled.any(other => {
+      other != at
+        and lines_cross(courses[at], courses[other], F64(frame), width, following.max_crossing)
+    }))
+
+    var free = spectrogram.peaks(frame, rules.min_amplitude)
+    ends = tracks.map(track => track.peaks[track.peaks.size - 1])
+    var pairs = List<(Int, Peak)>()
+    for at in open {
+      for peak in free {
+        if peak.frequency.is_near(courses[at].at(F64(frame)), following.max_stray)
+            and peak.frequency.is_near(ends[at].frequency, rules.max_jump) {
+          pairs.push((at, peak))
+        }
+      }
+    }
+
+    pairs.sort_by(((at, peak)) => {
+      (course, is_heard) = (courses[at].at(F64(frame)), ends[at].frame == frame - 1)
+      (not settled.has(at), not is_heard, (peak.frequency - course).abs(), peak.frequency, course)
+    })
+
+    var missing = open
+    for (at, peak) in pairs {
+      if free.has(peak) and missing.has(at) {
+        tracks[at] = SlowTrack {
+          peaks: tracks[at].peaks + [Peak { ..peak, is_blended: crossing.has(at) }],
+        }
+
+        free.retain(other => other != peak)
+        missing.retain(other => other != at)
+      }
+    }
+
+    for at in missing {
+      is_excused = crossing.has(at) and tracks[at].excused < following.max_crossing
+      if is_excused { tracks[at].excused += 1 } else { tracks[at].counted += 1 }
+    }
+
+    for peak in free { tracks.push(SlowTrack { peaks: [peak] }) }
+  }
+
+  tracks.map(track => track.peaks).filter(peaks => peaks.size >= rules.min_peaks)
+}
+
+type Few = Int where 0 <= it <= 5
+
+// A limit of none is infinite.
+data Choices {
+  max_jump: Few?,
+  max_gap: Few,
+  min_peaks: Few,
+  max_stray: Few?,
+  extra_memory: Few,
+  crossing_width: Few?,
+  max_crossing: (Few, Few),
+}
+
+fn limit_of(choice: Few?) -> F64 { choice.map(halves => F64(halves) / 2.0) else F64.infinity() }
+
+fn Choices.following(self) -> Following {
+  Following {
+    max_stray: limit_of(@max_stray),
+    memory: 2 + @extra_memory,
+    crossing_width: limit_of(@crossing_width),
+    max_crossing: @max_crossing.0 * @max_crossing.1,
+  }
+}
+
+fn Choices.rules(self) -> TrackRules {
+  TrackRules {
+    min_amplitude: 0.2,
+    max_jump: 2.0 * limit_of(@max_jump),
+    max_gap: @max_gap,
+    min_peaks: @min_peaks,
+    following: @following(),
+  }
+}
+
+// Bins are 0.5 Hz apart, and frames half a second.
+fn noise_with_a_mute(length: u8, seed: u8, muted_frames: Few) -> Spectrogram {
+  var spectrogram = Plan(16.0, 32, 8).analyze(noise(160 + Int(length), seed))
+  if muted_frames > 0 {
+    spectrogram.mute(Region { start: 7.0, end: 6.5 + F64(muted_frames) / 2.0 })
+  }
+
+  spectrogram
+}
+
+test "following agrees with trying every pair, through gaps and a mute" (
+  length: u8,
+  seed: u8,
+  muted_frames: Few,
+  choices: Choices,
+) {
+  spectrogram = noise_with_a_mute(length, seed, muted_frames)
+  expect spectrogram.tracks(choices.rules()).map(track => track.peaks)
+    == slow_following(spectrogram, choices.rules(), choices.following())
+}
+
+test "in noise, each peak is in one followed track, near its course, and never strongest if blended" (
+  length: u8,
+  seed: u8,
+  muted_frames: Few,
+  choices: Choices,
+) {
+  spectrogram = noise_with_a_mute(length, seed, muted_frames)
+  (rules, following) = (TrackRules { ..choices.rules(), min_peaks: 1 }, choices.following())
+  tracks = spectrogram.tracks(rules)
+  taken = tracks.flat_map(track => track.peaks.map(peak => Peak { ..peak, is_blended: false }))
+  singles = spectrogram.tracks(TrackRules { min_amplitude: rules.min_amplitude, max_jump: 0.0 })
+  expect taken.sorted_by(peak => (peak.frame, peak.bin))
+    == singles.flat_map(track => track.peaks).sorted_by(peak => (peak.frame, peak.bin))
+
+  for track in tracks {
+    expect track.strongest()
+      == track.peaks.filter(peak => not peak.is_blended).max_by(peak => peak.amplitude)
+    for at in 1..track.peaks.size {
+      peak = track.peaks[at]
+      course = slow_course(track.peaks[..at], following.memory).at(F64(peak.frame))
+      expect peak.frequency.is_near(course, following.max_stray + 1e-9)
+      expect peak.frequency.is_near(track.peaks[at - 1].frequency, rules.max_jump)
+    }
+  }
 }
