@@ -35,7 +35,7 @@ None.
 - Unless I follow, a track takes the nearest frequency, with no regard to its slope, so two that cross may swap, or one may end and start again.
 - A gap allows no larger jump: `max_jump` limits each step, however many frames it spans, even over a crossing.
 - Tracks that were heard in the frame before choose their peaks ahead of those in a gap. A tie goes to the lower frequency.
-- When I follow, settled tracks choose ahead of the rest, and the line above applies within each kind. The least stray is linked first. A tie goes to the lower peak, then the lower course, then the older track.
+- When I follow, settled tracks choose ahead of the rest, and the line above applies within each kind. The least stray is linked first. A tie goes to the lower peak, and then the lower course.
 - A blended peak counts as hearing its track, and the next jump is measured from it.
 - Crossings are judged before a frame's peaks are linked, among all settled tracks that haven't ended, even those later dropped as too short. Each limit includes its own value. Parallel courses never meet, unless they're the same line.
 - A muted frame is missed like any other: it's excused if the track is crossing, and otherwise counts toward `max_gap`.

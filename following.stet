@@ -72,7 +72,7 @@ fn Spectrogram.followed_tracks(self, rules: TrackRules, following: Following) ->
     is_crossing = find_crossings(open.map(follower => follower.heading(frame)), width, reach)
     follow(edit open, @peaks_to_link(frame, rules), frame, is_crossing, limits, following.memory)
     excuse(edit open, frame, is_crossing, following.max_crossing)
-    open = end_lost_followers(open, edit ended, frame + 1, rules)
+    end_lost_followers(edit open, edit ended, frame + 1, rules)
   }
 
   for follower in take open { ended.push(follower.track) }
@@ -110,21 +110,15 @@ fn excuse(edit open: List<Follower>, frame: Int, is_crossing: [Bool], max_crossi
   }
 }
 
-// Moves the tracks that can't reach the next frame to `ended`, and returns the rest.
+// Moves the tracks that can't reach the next frame to `ended`. Noise keeps many tracks open, so
+// this doesn't move the rest to keep them in order.
 fn end_lost_followers(
-  take open: List<Follower>,
+  edit open: List<Follower>,
   edit ended: List<Track>,
   next_frame: Int,
   rules: TrackRules,
-) -> List<Follower> {
-  var still_open = List<Follower>()
-  for follower in take open {
-    if follower.can_reach(next_frame, rules) {
-      still_open.push(follower)
-    } else {
-      ended.push(follower.track)
-    }
+) {
+  for index in reverse 0..open.size {
+    if not open[index].can_reach(next_frame, rules) { ended.push(open.swap_remove(index).track) }
   }
-
-  still_open
 }

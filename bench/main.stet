@@ -2,7 +2,7 @@
 
 import math { tau }
 import random
-import stft { Plan, Region, TrackRules }
+import stft { Following, Plan, Region, TrackRules }
 
 const sample_rate = 48_000.0
 
@@ -26,6 +26,19 @@ fn main() {
     _ = timed("track all noise", () => spectrogram.tracks(TrackRules {
       min_amplitude: 0.0,
       max_jump: F64.infinity(),
+    }))
+
+    following = Following { max_stray: 20.0 }
+    _ = timed("follow the tone", () => spectrogram.tracks(TrackRules {
+      min_amplitude: 0.2,
+      max_jump: 10.0,
+      following,
+    }))
+
+    _ = timed("follow all noise", () => spectrogram.tracks(TrackRules {
+      min_amplitude: 0.0,
+      max_jump: F64.infinity(),
+      following,
     }))
 
     timed("mute", () => spectrogram.mute(Region { high: 100.0 }))

@@ -21,7 +21,7 @@ fn Bidder.group(self) -> Int {
 // A track and a peak, by their indexes.
 data Bid { stray: F64, peak: Int, course: F64, bidder: Int }
 
-// A tie goes to the lower peak, then to the lower course, and then to the earlier track.
+// A tie goes to the lower peak, and then to the lower course.
 fn is_better(a: Bid, b: Bid) -> Bool {
   (a.stray, a.peak, a.course, a.bidder) < (b.stray, b.peak, b.course, b.bidder)
 }
@@ -58,8 +58,11 @@ fn best_bid(
   edit free: FreePeaks,
   limits: Limits,
 ) -> Bid? {
-  // Of the places within a jump, this is the nearest to the course. Peaks only get worse from
-  // there.
+  // This only saves time, on courses that have run off during a gap. Doubling allows for rounding.
+  reach = 2.0 * (limits.max_stray + limits.max_jump)
+  if (bidder.course - bidder.last).abs() > reach { return none }
+
+  // Of the places within a jump, this is the nearest to the course. Peaks get worse both ways.
   place = peaks.partition_point(peak => {
     if (peak - bidder.last).abs() <= limits.max_jump {
       peak < bidder.course

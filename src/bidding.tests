@@ -18,7 +18,7 @@ test "a track passes over nearer peaks that are too long a jump" {
     == [none, 0, none, none]
 }
 
-test "a tie goes to the lower peak, the lower course and the earlier track" {
+test "a tie goes to the lower peak, the lower course and the first in the list" {
   expect pair_on_course(steady([100.0]), [95.0, 105.0], loose) == [0, none]
   expect pair_on_course(steady([105.0, 95.0]), [100.0], loose) == [1]
   expect pair_on_course(steady([95.0, 95.0]), [100.0], loose) == [0]

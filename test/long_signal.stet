@@ -1,7 +1,7 @@
 // Runs a million samples through large frames, which the unit tests are too small to reach.
 
 import math { tau }
-import stft { Plan, Region, Track, TrackRules }
+import stft { Following, Plan, Region, Track, TrackRules }
 
 const sample_rate = 48_000.0
 const rules = TrackRules { min_amplitude: 0.2, max_jump: 5.0 }
@@ -39,7 +39,40 @@ fn main() -> u8 {
     }
   }
 
+  if not follows_crossings() {
+    Log.line("two long glides weren't followed through a hum")
+    return 1
+  }
+
   0
+}
+
+// Over two minutes, a rising and a falling tone cross each other, and each crosses a hum.
+fn follows_crossings() -> Bool {
+  signal = List.filled_by(1_000_000, n => {
+    time = F64(n) / 8000.0
+    (tau * (200.0 + 12.0 * time) * time).sin()
+      + 0.8 * (tau * (3600.0 - 12.0 * time) * time).sin()
+      + 0.4 * (tau * 1000.0 * time).sin()
+  })
+
+  spectrogram = Plan(8000.0, size: 512, hop: 128).analyze(signal)
+  [64, 1000].all(memory => {
+    following = Following { max_stray: 20.0, memory, max_crossing: 400 }
+    tracks = spectrogram.tracks(TrackRules {
+      min_amplitude: 0.05,
+      max_jump: 150.0,
+      max_gap: 2,
+      min_peaks: 10,
+      following,
+    })
+
+    tracks.size == 3
+      and every at, (frequency, amplitude) in [(3200.0, 1.0), (1000.0, 0.4), (600.0, 0.8)] {
+        tracks[at].last().frequency.is_near(frequency, 5.0)
+          and tracks[at].strongest().amplitude.is_near(amplitude, 0.01 * amplitude)
+      }
+  })
 }
 
 fn tracks_agree(a: Track, b: Track) -> Bool {
