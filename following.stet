@@ -3,7 +3,7 @@
 part of stft
 
 import ./src/bidding { Bidder, Limits, pair_on_course }
-import ./src/course { Course, Point }
+import ./src/course { Course, Point, line_of }
 import ./src/crossings { Heading, find_crossings }
 
 // A track's course is the least-squares line of frequency against time through its latest clear
@@ -20,6 +20,8 @@ pub data Following {
 }
 
 fn Following.check(self) fails RulesError {
+  claim succeeds == @is_valid()
+
   if not (@max_stray >= 0.0) { fail :bad_max_stray }
   if @memory < 2 { fail :bad_memory }
   if not (@crossing_width >= 0.0) { fail :bad_crossing_width }
@@ -28,14 +30,24 @@ fn Following.check(self) fails RulesError {
 
 // A track that hasn't ended, and the frames that it has been excused since its last peak.
 type Follower { track: Track, course: Course, excused: Int = 0 }
+  claim identical(@course.points, clear_points(@track.peaks))
 
 fn Follower.new(peak: Peak, memory: Int) -> Follower {
+  proved require not peak.is_blended
+
+  claim identical(result.track.peaks, [peak])
+    and result.course.memory == memory
+    and result.excused == 0
+
   Follower { track: Track { peaks: [peak] }, course: Course(peak.point(), memory) }
 }
 
 fn Peak.point(self) -> Point { Point { frame: F64(@frame), frequency: @frequency } }
 
 fn Follower.add(edit self, peak: Peak, is_blended: Bool) {
+  claim identical(@track.peaks, old @track.peaks + [Peak { ..peak, is_blended }])
+  claim @course.memory == old @course.memory and @excused == 0
+
   @track.peaks.push(Peak { ..peak, is_blended })
   if not is_blended { @course.add(peak.point()) }
   @excused = 0
@@ -62,21 +74,58 @@ fn Follower.can_reach(self, frame: Int, rules: TrackRules) -> Bool {
 
 // Returns the tracks of any length, in no particular order.
 fn Spectrogram.followed_tracks(self, rules: TrackRules, following: Following) -> List<Track> {
-  proved require @plan.measures_tones
+  proved require @plan.measures_tones and rules.max_gap >= 0
+  proved require identical(rules.following, some(following)) and following.is_valid()
 
-  limits = Limits { max_stray: following.max_stray, max_jump: rules.max_jump }
+  claim every track in result {
+    track.is_followed(rules, following) and @has_peaks_of(track, rules)
+  }
+
+  claim @is_covered_by(result, rules)
+  claim every frame: Int {
+    every bin: Int { times_used(result, frame, bin) <= 1 }
+  }
+
   width = following.crossing_width * @plan.bin_width()
   reach = F64(following.max_crossing) / 2.0
   var open = List<Follower>(), ended = List<Track>()
   for frame in 0..@frames.size {
+    invariant every follower in open {
+      follower.is_sound(rules, following) and follower.is_open(frame, rules)
+    }
+
+    invariant every track in ended { track.is_followed(rules, following) }
+    invariant every follower in open { @has_peaks_of(follower.track, rules) }
+    invariant every track in ended { @has_peaks_of(track, rules) }
+    invariant every other: Int {
+      every bin: Int {
+        times_held(open, other, bin) + times_used(ended, other, bin)
+          <= if other < frame { 1 } else { 0 }
+      }
+    }
+
+    invariant every peak: Peak {
+      if peak.frame < frame and @has_peak(peak, rules) {
+        times_held(open, peak.frame, peak.bin) + times_used(ended, peak.frame, peak.bin) >= 1
+      }
+    }
+
     is_crossing = find_crossings(open.map(follower => follower.heading(frame)), width, reach)
-    follow(edit open, @peaks_to_link(frame, rules), frame, is_crossing, limits, following.memory)
+    follow(edit open, @peaks_to_link(frame, rules), frame, is_crossing, rules, following)
+    prove every follower in open { @has_peaks_of(follower.track, rules) }
     excuse(edit open, frame, is_crossing, following.max_crossing)
     end_lost_followers(edit open, edit ended, frame + 1, rules)
   }
 
-  for follower in take open { ended.push(follower.track) }
-  ended
+  ended + tracks_of(open)
+}
+
+fn tracks_of(take open: List<Follower>) -> List<Track> {
+  claim identical(result, (old open).map(follower => follower.track))
+
+  var tracks = List<Track>()
+  for follower in take open { tracks.push(follower.track) }
+  tracks
 }
 
 // Adds each of a frame's peaks to an open track, or starts a new track with it.
@@ -85,21 +134,74 @@ fn follow(
   peaks: [Peak],
   frame: Int,
   is_crossing: [Bool],
-  limits: Limits,
-  memory: Int,
+  rules: TrackRules,
+  following: Following,
 ) {
+  proved require identical(rules.following, some(following)) and following.is_valid()
+  proved require every follower in open {
+    follower.is_sound(rules, following) and follower.is_open(frame, rules)
+  }
+
+  proved require every peak in peaks { peak.frame == frame and not peak.is_blended }
+
+  claim every follower in open {
+    follower.is_sound(rules, following) and follower.track.last().frame <= frame
+  }
+
+  claim every other: Int {
+    every bin: Int {
+      times_held(open, other, bin) == times_held(old open, other, bin) + count_at(peaks, other, bin)
+    }
+  }
+
+  claim every follower in open {
+    every peak in follower.track.peaks {
+      is_among(peak.unblended(), peaks)
+        or any earlier in old open { is_among(peak, earlier.track.peaks) }
+    }
+  }
+
+  limits = Limits { max_stray: following.max_stray, max_jump: rules.max_jump }
   bidders = open.map(follower => follower.bidder(frame))
   chosen = pair_on_course(bidders, peaks.map(peak => peak.frequency), limits)
   for at, peak in peaks {
+    // A track is chosen only once, so it's still as it was when it bid.
+    invariant open.size >= (old open).size
+    invariant every later in at..peaks.size {
+      if chosen[later] is some(index) { identical(open[index], (old open)[index]) }
+    }
+
+    invariant every follower in open {
+      follower.is_sound(rules, following) and follower.track.last().frame <= frame
+    }
+
+    invariant every other: Int {
+      every bin: Int {
+        times_held(open, other, bin)
+          == times_held(old open, other, bin) + count_at(peaks[..at], other, bin)
+      }
+    }
+
     match chosen[at] {
-      some(index) => open[index].add(peak, is_blended: is_crossing[index])
-      none => open.push(Follower(peak, memory))
+      some(index) => {
+        spec before = open[index]
+        open[index].add(peak, is_blended: is_crossing[index])
+        proof allowed_step_is_sound(before, open[index], peak, rules, following)
+      }
+      none => open.push(Follower(peak, following.memory))
     }
   }
 }
 
 // Excuses this frame for the tracks that missed it while crossing.
 fn excuse(edit open: List<Follower>, frame: Int, is_crossing: [Bool], max_crossing: Int) {
+  claim open.size == (old open).size and every index, follower in open {
+    before = (old open)[index]
+    identical(follower.track, before.track)
+      and identical(follower.course, before.course)
+      and follower.excused <= max(before.excused, max_crossing)
+  }
+
   for index in 0..is_crossing.size {
     edit follower = open[index]
     if is_crossing[index]
@@ -118,7 +220,88 @@ fn end_lost_followers(
   next_frame: Int,
   rules: TrackRules,
 ) {
+  claim every follower in open {
+    follower.can_reach(next_frame, rules)
+      and any earlier in old open { identical(earlier, follower) }
+  }
+
+  claim every track in ended {
+    (any earlier in old ended { identical(earlier, track) })
+      or any earlier in old open { identical(earlier.track, track) }
+  }
+
+  claim every frame: Int {
+    every bin: Int {
+      times_held(open, frame, bin) + times_used(ended, frame, bin)
+        == times_held(old open, frame, bin) + times_used(old ended, frame, bin)
+    }
+  }
+
   for index in reverse 0..open.size {
     if not open[index].can_reach(next_frame, rules) { ended.push(open.swap_remove(index).track) }
   }
+}
+
+pub spec fn Following.is_valid(self) -> Bool {
+  @max_stray >= 0.0 and @memory >= 2 and @crossing_width >= 0.0 and @max_crossing >= 0
+}
+
+// Each peak is within `max_stray` of the course that the clear peaks before it gave.
+pub spec fn Track.keeps_course(self, following: Following) -> Bool {
+  every at in 1..@peaks.size {
+    course = line_of(clear_points(@peaks[..at]), following.memory)
+    (@peaks[at].frequency - course.at(F64(@peaks[at].frame))).abs() <= following.max_stray
+  }
+}
+
+spec fn clear_points(peaks: [Peak]) -> [Point] {
+  peaks
+    .filter(peak => not peak.is_blended)
+    .map(peak => Point { frame: F64(peak.frame), frequency: peak.frequency })
+}
+
+spec fn Track.is_followed(self, rules: TrackRules, following: Following) -> Bool {
+  @obeys(rules) and @keeps_course(following)
+}
+
+spec fn Follower.is_sound(self, rules: TrackRules, following: Following) -> Bool {
+  @track.is_followed(rules, following)
+    and @course.memory == following.memory
+    and @excused <= following.max_crossing
+}
+
+spec fn Follower.is_open(self, frame: Int, rules: TrackRules) -> Bool {
+  0 <= frame - @track.last().frame - 1 <= rules.max_gap + @excused
+}
+
+// How often the peak in this frame and bin appears, over all the open tracks.
+spec fn times_held(open: [Follower], frame: Int, bin: Int) -> Int {
+  open.sum(follower => count_at(follower.track.peaks, frame, bin))
+}
+
+proof fn allowed_step_is_sound(
+  before: Follower,
+  after: Follower,
+  peak: Peak,
+  rules: TrackRules,
+  following: Following,
+) {
+  require identical(rules.following, some(following)) and following.is_valid()
+  require before.is_sound(rules, following) and before.is_open(peak.frame, rules)
+  require (peak.frequency - before.course.line.at(F64(peak.frame))).abs() <= following.max_stray
+  require (peak.frequency - before.track.last().frequency).abs() <= rules.max_jump
+  require identical(
+    after.track.peaks,
+    before.track.peaks + [Peak { ..peak, is_blended: after.track.last().is_blended }],
+  )
+  require after.course.memory == following.memory and after.excused == 0
+
+  claim after.is_sound(rules, following)
+
+  prove every at in 0..=before.track.peaks.size {
+    identical(after.track.peaks[..at], before.track.peaks[..at])
+  }
+
+  prove after.track.obeys(rules)
+  prove after.track.keeps_course(following)
 }

@@ -186,14 +186,14 @@ test "muted frames are excused while a track is crossing" {
 // A track in the slow model, with the frames that it has missed since its last peak.
 data SlowTrack { peaks: List<Peak>, counted: Int = 0, excused: Int = 0 }
 
-fn clear_points(peaks: [Peak]) -> List<Point> {
+fn slow_points(peaks: [Peak]) -> List<Point> {
   peaks
     .filter(peak => not peak.is_blended)
     .map(peak => Point { frame: F64(peak.frame), frequency: peak.frequency })
 }
 
 fn slow_course(peaks: [Peak], memory: Int) -> Line {
-  slow_line(clear_points(peaks).last_items(memory))
+  slow_line(slow_points(peaks).last_items(memory))
 }
 
 fn lines_cross(a: Line, b: Line, frame: F64, width: F64, max_crossing: Int) -> Bool {
@@ -214,7 +214,7 @@ fn slow_following(
     if not (0.0 <= spectrogram.time(frame) < duration) { continue }
 
     open = List.filled_by(tracks.size, at => at).filter(at => tracks[at].counted <= rules.max_gap)
-    settled = open.filter(at => clear_points(tracks[at].peaks).size >= following.memory)
+    settled = open.filter(at => slow_points(tracks[at].peaks).size >= following.memory)
     courses = tracks.map(track => slow_course(track.peaks, following.memory))
     width = following.crossing_width * spectrogram.plan.bin_width()
     crossing = settled.filter(at => settled.any(other => {

@@ -38,6 +38,7 @@ RulesError is Shown {
 
 // One tone's peaks, in order of time.
 pub type Track { pub readonly peaks: List<Peak> } where peaks.size >= 1
+  claim not @peaks[0].is_blended
 
 pub fn Track.first(self) -> Peak { @peaks[0] }
 
@@ -45,7 +46,15 @@ pub fn Track.last(self) -> Peak { @peaks[@peaks.size - 1] }
 
 // The strongest peak that isn't blended.
 pub fn Track.strongest(self) -> Peak {
-  @peaks.max_by(peak => (not peak.is_blended, peak.amplitude)) else panic("a track has a peak")
+  claim is_among(result, @peaks) and not result.is_blended
+  claim every peak in @peaks { peak.is_blended or not (peak.amplitude > result.amplitude) }
+
+  var strongest = @first()
+  for peak in @peaks {
+    if not peak.is_blended and peak.amplitude > strongest.amplitude { strongest = peak }
+  }
+
+  strongest
 }
 
 // The seconds from the first peak to the last.
@@ -58,6 +67,7 @@ pub fn Spectrogram.tracks(self, rules: TrackRules) -> List<Track> fails RulesErr
     == (rules.min_amplitude >= 0.0
       and rules.max_jump >= 0.0
       and rules.max_gap >= 0
+      and (if rules.following is some(following) { following.is_valid() })
       and @plan.measures_tones)
   claim if succeeds {
     every track in result { track.obeys(rules) and track.peaks.size >= rules.min_peaks }
@@ -73,7 +83,16 @@ pub fn Spectrogram.tracks(self, rules: TrackRules) -> List<Track> fails RulesErr
     every track in result { track.never_runs_backward() }
   }
 
-  // No peak is made up or altered.
+  claim if succeeds {
+    every track in result {
+      match rules.following {
+        some(following) => track.keeps_course(following)
+        none => track.is_clear()
+      }
+    }
+  }
+
+  // No peak is made up, or altered but for being marked as blended.
   claim if succeeds {
     every track in result { @has_peaks_of(track, rules) }
   }
@@ -102,7 +121,8 @@ pub fn Spectrogram.tracks(self, rules: TrackRules) -> List<Track> fails RulesErr
 
 // Returns the tracks of any length, in no particular order.
 fn Spectrogram.all_tracks(self, rules: TrackRules) -> List<Track> {
-  proved require @plan.measures_tones
+  proved require @plan.measures_tones and rules.max_gap >= 0
+  proved require if rules.following is some(following) { following.is_valid() }
 
   match rules.following {
     some(following) => @followed_tracks(rules, following)
@@ -113,9 +133,12 @@ fn Spectrogram.all_tracks(self, rules: TrackRules) -> List<Track> {
 // Each track takes the peak that's nearest to its last one.
 fn Spectrogram.nearest_tracks(self, rules: TrackRules) -> List<Track> {
   require rules.max_gap >= 0
-  proved require @plan.measures_tones
+  proved require @plan.measures_tones and rules.following is none
 
-  claim every track in result { track.obeys(rules) and @has_peaks_of(track, rules) }
+  claim every track in result {
+    track.obeys(rules) and @has_peaks_of(track, rules) and track.is_clear()
+  }
+
   claim @is_covered_by(result, rules)
   claim every frame: Int {
     every bin: Int { times_used(result, frame, bin) <= 1 }
@@ -132,8 +155,8 @@ fn Spectrogram.nearest_tracks(self, rules: TrackRules) -> List<Track> {
       }
     }
 
-    invariant every track in open { @has_peaks_of(track, rules) }
-    invariant every track in ended { @has_peaks_of(track, rules) }
+    invariant every track in open { @has_peaks_of(track, rules) and track.is_clear() }
+    invariant every track in ended { @has_peaks_of(track, rules) and track.is_clear() }
     invariant every peak: Peak {
       if peak.frame < frame and @has_peak(peak, rules) {
         times_used(open, peak.frame, peak.bin) + times_used(ended, peak.frame, peak.bin) >= 1
@@ -142,6 +165,8 @@ fn Spectrogram.nearest_tracks(self, rules: TrackRules) -> List<Track> {
 
     peaks = @peaks_to_link(frame, rules)
     link(edit open, peaks, frame, rules)
+    prove every peak in peaks { identical(peak.unblended(), peak) }
+    prove every track in open { track.is_clear() }
     prove every track in open { @has_peaks_of(track, rules) }
     open = end_lost_tracks(open, edit ended, frame + 1, rules)
   }
@@ -153,7 +178,10 @@ fn Spectrogram.peaks_to_link(self, frame: Int, rules: TrackRules) -> List<Peak> 
   require 0 <= frame < @frames.size
   proved require @plan.measures_tones
 
-  claim every peak in result { peak.frame == frame and @has_peak(peak, rules) }
+  claim every peak in result {
+    peak.frame == frame and not peak.is_blended and @has_peak(peak, rules)
+  }
+
   claim every peak: Peak {
     if peak.frame == frame and @has_peak(peak, rules) { count_at(result, frame, peak.bin) >= 1 }
   }
@@ -204,8 +232,9 @@ fn long_tracks_in_order(take tracks: List<Track>, min_peaks: Int) -> List<Track>
 
 // Adds each of a frame's peaks to an open track, or starts a new track with it.
 fn link(edit open: List<Track>, peaks: [Peak], frame: Int, rules: TrackRules) {
+  proved require rules.following is none
   proved require every track in open { track.obeys(rules) and track.can_reach(frame, rules) }
-  proved require every peak in peaks { peak.frame == frame }
+  proved require every peak in peaks { peak.frame == frame and not peak.is_blended }
 
   claim every track in open { track.obeys(rules) }
   claim every other: Int {
@@ -295,8 +324,16 @@ fn Track.can_reach(self, frame: Int, rules: TrackRules) -> Bool {
 pub spec fn Track.obeys(self, rules: TrackRules) -> Bool {
   every at in 1..@peaks.size {
     (@peaks[at].frequency - @peaks[at - 1].frequency).abs() <= rules.max_jump
-      and 1 <= @peaks[at].frame - @peaks[at - 1].frame <= rules.max_gap + 1
+      and 1 <= @peaks[at].frame - @peaks[at - 1].frame <= rules.max_gap + rules.most_excused() + 1
   }
+}
+
+pub spec fn TrackRules.most_excused(self) -> Int {
+  if @following is some(following) { following.max_crossing } else { 0 }
+}
+
+pub spec fn Track.is_clear(self) -> Bool {
+  every peak in @peaks { not peak.is_blended }
 }
 
 pub spec fn Track.never_runs_backward(self) -> Bool {
@@ -321,8 +358,10 @@ pub spec fn Spectrogram.has_peak(self, peak: Peak, rules: TrackRules) -> Bool {
 }
 
 pub spec fn Spectrogram.has_peaks_of(self, track: Track, rules: TrackRules) -> Bool {
-  every peak in track.peaks { @has_peak(peak, rules) }
+  every peak in track.peaks { @has_peak(peak.unblended(), rules) }
 }
+
+spec fn Peak.unblended(self) -> Peak { Peak { ..self, is_blended: false } }
 
 pub spec fn Spectrogram.is_covered_by(self, tracks: [Track], rules: TrackRules) -> Bool {
   every peak: Peak {

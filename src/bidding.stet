@@ -28,17 +28,48 @@ fn is_better(a: Bid, b: Bid) -> Bool {
 
 // Returns the index of the track that each peak continues. The peaks run from low to high.
 pub fn pair_on_course(bidders: [Bidder], peaks: [F64], limits: Limits) -> List<Int?> {
+  claim are_allowed(result, bidders, peaks, limits)
+  claim every peak in 0..result.size {
+    every earlier in 0..peak { result[peak] is none or result[peak] != result[earlier] }
+  }
+
   var winners: List<Int?> = List.filled(peaks.size, none)
-  var free = FreePeaks(peaks.size), bids = Heap<Bid>()
+  var free = FreePeaks(peaks.size)
   for group in 0..4 {
-    for index, bidder in bidders {
-      if bidder.group() == group
-          and best_bid(bidder, index, peaks, edit free, limits) is some(bid) {
+    invariant are_allowed(winners, bidders, peaks, limits)
+    invariant every index: Int {
+      winners.count(winner => winner == index)
+        <= if 0 <= index < bidders.size and bidders[index].group() < group { 1 } else { 0 }
+    }
+
+    var bids = Heap<Bid>()
+    for next, bidder in bidders {
+      invariant every bid in bids.items() {
+        is_allowed(bid.bidder, bid.peak, bidders, peaks, limits)
+      }
+
+      invariant every index: Int {
+        bids.items().count(bid => bid.bidder == index)
+          <= if 0 <= index < next and bidders[index].group() == group { 1 } else { 0 }
+      }
+
+      if bidder.group() == group and best_bid(bidder, next, peaks, edit free, limits) is some(bid) {
         bids.push(bid, is_better)
       }
     }
 
     while bids.pop(is_better) is some(bid) {
+      invariant are_allowed(winners, bidders, peaks, limits)
+      invariant every other in bids.items() {
+        is_allowed(other.bidder, other.peak, bidders, peaks, limits)
+      }
+
+      invariant every index: Int {
+        winners.count(winner => winner == index)
+            + bids.items().count(other => other.bidder == index)
+          <= if 0 <= index < bidders.size and bidders[index].group() <= group { 1 } else { 0 }
+      }
+
       if winners[bid.peak] is none {
         winners[bid.peak] = bid.bidder
         free.remove(bid.peak)
@@ -51,6 +82,18 @@ pub fn pair_on_course(bidders: [Bidder], peaks: [F64], limits: Limits) -> List<I
   winners
 }
 
+pub spec fn are_allowed(winners: [Int?], bidders: [Bidder], peaks: [F64], limits: Limits) -> Bool {
+  winners.size == peaks.size and every peak, winner in winners {
+    if winner is some(index) { is_allowed(index, peak, bidders, peaks, limits) }
+  }
+}
+
+spec fn is_allowed(index: Int, peak: Int, bidders: [Bidder], peaks: [F64], limits: Limits) -> Bool {
+  0 <= index < bidders.size
+    and 0 <= peak < peaks.size
+    and bidders[index].may_take(peaks[peak], limits)
+}
+
 fn best_bid(
   bidder: Bidder,
   index: Int,
@@ -58,6 +101,10 @@ fn best_bid(
   edit free: FreePeaks,
   limits: Limits,
 ) -> Bid? {
+  claim if result is some(bid) {
+    bid.bidder == index and 0 <= bid.peak < peaks.size and bidder.may_take(peaks[bid.peak], limits)
+  }
+
   // This only saves time, on courses that have run off during a gap. Doubling allows for rounding.
   reach = 2.0 * (limits.max_stray + limits.max_jump)
   if (bidder.course - bidder.last).abs() > reach { return none }

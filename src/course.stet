@@ -11,10 +11,26 @@ pub data Line { through: Point, slope: F64 }
 pub fn Line.at(self, frame: F64) -> F64 { @through.frequency + @slope * (frame - @through.frame) }
 
 // The line fits the last `memory` of the points.
-pub type Course { memory: Int, points: List<Point>, sums: Sums, pub readonly line: Line }
+pub type Course {
+  pub readonly memory: Int,
+  pub readonly points: List<Point>,
+  sums: Sums,
+  pub readonly line: Line,
+}
+  claim identical(@sums, sums_of(@points, @memory)) and identical(@line, line_of(@points, @memory))
+
+// The line that a course has once it's given these points. It depends on nothing else.
+pub spec fn line_of(points: [Point], memory: Int) -> Line { sums_of(points, memory).line() }
+
+spec fn sums_of(points: [Point], memory: Int) -> Sums {
+  if points.size == 0 or memory < 1 { return Sums { origin: Point { frame: 0.0, frequency: 0.0 } } }
+  sums_of(points[..points.size - 1], memory).with_last_of(points, memory)
+}
 
 pub fn Course.new(first: Point, memory: Int) -> Course {
   require memory >= 1
+
+  claim result.memory == memory and identical(result.points, [first])
 
   sums = Sums([first])
   Course { memory, points: [first], sums, line: sums.line() }
@@ -22,6 +38,8 @@ pub fn Course.new(first: Point, memory: Int) -> Course {
 
 // The point must be in a later frame than the others.
 pub fn Course.add(edit self, point: Point) {
+  claim @memory == old @memory and identical(@points, old @points + [point])
+
   @points.push(point)
   @sums = @sums.with_last_of(@points, @memory)
   @line = @sums.line()
