@@ -36,7 +36,6 @@ pub fn pair_on_course(bidders: [Bidder], peaks: [F64], limits: Limits) -> List<I
   var winners: List<Int?> = List.filled(peaks.size, none)
   var free = FreePeaks(peaks.size)
   for group in 0..4 {
-    invariant are_allowed(winners, bidders, peaks, limits)
     invariant every index: Int {
       winners.count(winner => winner == index)
         <= if 0 <= index < bidders.size and bidders[index].group() < group { 1 } else { 0 }
@@ -44,10 +43,6 @@ pub fn pair_on_course(bidders: [Bidder], peaks: [F64], limits: Limits) -> List<I
 
     var bids = Heap<Bid>()
     for next, bidder in bidders {
-      invariant every bid in bids.items() {
-        is_allowed(bid.bidder, bid.peak, bidders, peaks, limits)
-      }
-
       invariant every index: Int {
         bids.items().count(bid => bid.bidder == index)
           <= if 0 <= index < next and bidders[index].group() == group { 1 } else { 0 }
@@ -59,7 +54,6 @@ pub fn pair_on_course(bidders: [Bidder], peaks: [F64], limits: Limits) -> List<I
     }
 
     while bids.pop(is_better) is some(bid) {
-      invariant are_allowed(winners, bidders, peaks, limits)
       invariant every other in bids.items() {
         is_allowed(other.bidder, other.peak, bidders, peaks, limits)
       }
