@@ -1,7 +1,7 @@
 # Notes
 
 ## Open questions
-None.
+- Is following allowed to be slow in noise under unusual settings? It should take at most a few times as long as plain tracking, and usually does. But a very short `memory`, or a tiny `max_stray` with a long `max_gap`, keeps thousands of tracks open under the rules, and each is visited in every frame. For now that can take up to about 40 times as long, as the README says.
 
 ## Rules that must always hold
 1. A window and hop that would lose any sample of my signal are refused.

@@ -45,8 +45,61 @@ Sizes and hops are in samples, times in seconds and frequencies in hertz. Amplit
 | `spectrogram.apply_mask(cell => gain)` | Scales each cell by a gain from 0 to 1, which you choose from its time, frequency and amplitude. |
 | `spectrogram.rebuild()` | Returns the signal, with your edits. |
 | `spectrogram.peaks(frame, min_amplitude)` | Returns one frame's peaks, with frequencies and amplitudes refined between bins. It fails with `UnfitWindow` if a custom window can't be calibrated, and so does `tracks`. |
-| `spectrogram.tracks(rules)` | Links peaks into tracks. Besides `min_amplitude` and `max_jump`, the rules have `max_gap`, the frames in a row that a track may miss, and `min_peaks`, which drops short tracks. |
-| `track.peaks`, `first()`, `last()`, `strongest()`, `lifetime()` | A track's course. |
+| `spectrogram.tracks(rules)` | Links peaks into tracks. Besides `min_amplitude` and `max_jump`, the rules have `max_gap`, the frames in a row that a track may miss, `min_peaks`, which drops short tracks, and `following`, which carries tracks through crossings. |
+| `track.peaks`, `first()`, `last()`, `strongest()`, `lifetime()` | A track's peaks, and the seconds that they span. The strongest is never one whose `is_blended` is true. |
+
+## Following tones through a crossing
+A track normally takes the peak nearest to its last one. Where two tones cross they share a peak, so their tracks break or swap, and read too strong. With `following`, each track keeps to its own course.
+
+```stet
+import math { tau }
+import signal/stft { Following, Plan, TrackRules }
+
+fn main() {
+  // A tone of 1 rises from 500 Hz, through a hum of 0.4 at 701 Hz.
+  samples = List.filled_by(32_000, n => {
+    time = F64(n) / 8000.0
+    (tau * (500.0 + 50.0 * time) * time).sin() + 0.4 * (tau * 701.0 * time).sin()
+  })
+
+  spectrogram = Plan(sample_rate: 8000.0, size: 512, hop: 128).analyze(samples)
+  following = Following { max_stray: 20.0 }
+  rules = TrackRules { min_amplitude: 0.05, max_jump: 150.0, max_gap: 2, min_peaks: 10, following }
+  for track in spectrogram.tracks(rules) {
+    span = "{track.first().frequency.to_fixed(0)} to {track.last().frequency.to_fixed(0)} Hz"
+    blended = "{track.peaks.count(peak => peak.is_blended)} of {track.peaks.size} peaks blended"
+    Console.print("{span} at {track.strongest().amplitude.to_fixed(2)}, with {blended}")
+  }
+}
+```
+```text
+500 to 898 Hz at 1.00, with 78 of 250 peaks blended
+704 to 700 Hz at 0.40, with 36 of 208 peaks blended
+```
+Without `following`, the hum breaks into two tracks and the rising tone reads 1.40.
+
+- A track's **course** is the least-squares line of frequency against time through its latest `memory` clear peaks, and is level if there's just one. With that many, the track is **settled**.
+- A peak can only join a track within `max_stray` of its course, and `max_jump` of its last peak. Settled tracks choose first, and then the rest. Within each kind, those heard in the frame before go first, and the least stray wins.
+- Two settled tracks are **crossing** while their courses are within `crossing_width`, and meet no more than half of `max_crossing` before or after.
+- A peak that a track takes while crossing is **blended**, and every other is clear. It keeps its measured frequency and amplitude, and counts toward `min_peaks`, `first()`, `last()` and `lifetime()`. It never steers the course or counts as the strongest.
+- Frames that a track misses while crossing don't count toward `max_gap`, up to `max_crossing` of them between two peaks. Nothing is filled in for them.
+
+| Setting | Default | How to choose it |
+|-|-|-|
+| `max_stray`, in hertz | None | Start with a bin or so. It has to cover how far a tone bends from a straight line over the memory and a crossing. A new track's course is level, so it also has to cover a tone's rise in one frame. |
+| `memory`, in peaks | 16 | A longer one steadies a course in noise. A shorter one follows bends, and settles sooner. |
+| `crossing_width`, in bins | 4 | The distance at which two tones disturb each other. That's about 4 under Hann, and more under Blackman or Blackman-Harris, or beside a much louder tone. |
+| `max_crossing`, in frames | 200 | At least the frames that two tones spend within the width: twice the width in hertz, over the hertz a frame by which they close. The example needs 2 × 62.5 / 1.6 = 78. Much more can blend steady neighbors whose courses wobble. |
+| `max_jump`, in hertz | None | It limits the step over a crossing too. Allow for all that a tone moves while it's hidden, and for a shared peak that lies off its course. Twice the width in hertz suits a tone that crosses a hum, and two that move the same way need more. It can be generous, since `max_stray` keeps tones apart. |
+
+The stray and the width may be infinite. A negative or NaN setting, or a memory under 2, is refused by name.
+
+**The rule's limits.**
+- A course runs straight on through a crossing. A tone that bends there by more than `max_stray` gets a new track, and two that come together and turn back may swap.
+- Tones that meet before both tracks have settled aren't crossing. Nor are close tones whose courses don't meet, or the ends of a crossing that's longer than `max_crossing`. Their peaks count as clear, so they can bend a course or read too strong.
+- A blended peak measures both tones, so don't read either one's frequency or strength from it. A tone that's loudest during a crossing is reported at its loudest outside it.
+- Tracks of noise settle and cross too, even those that `min_peaks` drops, and so blend a real tone's peaks. Keep `min_amplitude` above the noise.
+- Following usually takes up to twice as long as plain tracking, in noise too, or three times with a long `max_gap`. The time grows with the tracks that are open, and some settings keep thousands open in noise. A `memory` of 2 to 4 took up to 13 times as long. With a `max_stray` under a tenth of a bin as well, or with that stray and a `max_gap` of 200, it took up to 40 times.
 
 ## Choosing a size and a hop
 - Bins are `sample_rate / size` hertz apart. Under the Hann window, tones need about four bins between them to be measured well, and two from 0 Hz and from half the sample rate.
@@ -104,11 +157,13 @@ These are proved for every input, for calls that return. The laws that span call
 - **Muting** zeroes exactly the cells whose extent touches the region, and leaves the others as they were. It's refused exactly if the region is backward or has a NaN, and then changes nothing.
 - **Extents** cover the signal from its first sample to its last and from 0 Hz to half the sample rate, and reach no farther. Each holds its cell's own time and frequency. Neighbors meet with no gap, and inside the signal that's halfway between their centers, within rounding. This is proved for sample rates from 1e-30 to 1e30. That bins are `sample_rate / size` hertz apart, and the seconds that `time` gives a frame, are only tested.
 - **A mask** is accepted exactly if every gain is from 0 to 1. Then each cell is multiplied by its own gain, and otherwise nothing changes. This covers a mask whose gain depends only on its cell. The amplitude that it's shown, and where in the extent its time and frequency lie, are only tested.
-- **Refusing a window.** `peaks` fails exactly if the plan found its window unfit, which is never so for a named one. `tracks` fails exactly then, or for a negative or NaN rule. Telling which custom windows are unfit is only tested.
+- **Refusing a window.** `peaks` fails exactly if the plan found its window unfit, which is never so for a named one. `tracks` fails exactly then, or for a negative or NaN rule or setting, or a `memory` under 2. Which error it gives is only tested. Telling which custom windows are unfit is only tested.
 - **A frame's peaks** are exactly its bins that stood above their neighbors before any edit, aren't muted and reach `min_amplitude`. There can be one more below bin 5, for a tone that an offset hid. Each comes once, with its frame's time. What counts as a tie or as a hidden tone, and the refined frequency and amplitude, are only tested.
 - **After any mutes and masks,** a peak that stood above its neighbors has exactly its unedited frequency and at most its unedited amplitude, if it's still there at the same `min_amplitude`, of 0 or more. If its own cell is unchanged, then so is the peak. That its amplitude follows its cell's gains is only tested.
-- **Tracks** hold only peaks that `peaks` returns, unaltered, and none twice. Each peak of a frame centered on the signal joins a track, and a track is left out only if it has fewer than `min_peaks`. Tracks come in the order that they start. Which frames beyond the signal's ends are needed too is only tested.
-- **Each step of a track** goes to a later frame and no earlier time, jumps at most `max_jump` and skips at most `max_gap` frames. That peaks are linked at all, and which ones, is only tested.
+- **Tracks** hold only peaks that `peaks` returns, unaltered but for `is_blended`, and none twice. Each peak of a frame centered on the signal joins a track, and a track is left out only if it has fewer than `min_peaks`. Tracks come in the order that they start. Which frames beyond the signal's ends are needed too is only tested.
+- **Each step of a track** goes to a later frame and no earlier time, jumps at most `max_jump` and skips at most `max_gap` frames, plus `max_crossing` if you follow. That peaks are linked at all, and which ones, is only tested.
+- **When you follow,** each peak after a track's first is within `max_stray` of a course that's worked out from the clear peaks before it, and from no blended one. That this course is their least-squares line is only tested, as is which peaks are blended and which missed frames are excused.
+- **A track's strongest peak** is one of its clear peaks, and no clear one is stronger. Unless you follow, no peak is blended.
 
 These are only tested:
 - The coefficients match the Fourier transform's definition, whatever the FFT's working memory held before.
@@ -120,5 +175,6 @@ These are only tested:
 - A constant offset has no peaks and leaves those of tones alone, within the limits above.
 - A beep has a track wherever it lies in the signal, at any hop, under a flat window with any padding.
 - The closest track and peak are linked first, through gaps too. Tracks are compared with those of a slow version that tries every pair.
+- Followed tracks keep their tones through crossings. In noise, they match those of a slow version that fits each course afresh and tries every pair.
 
 Indexes and integer arithmetic are checked at run time. Passing `cell` or `peaks` a frame or a bin that doesn't exist panics, as does a NaN for `peaks`. A `size` too large for memory stops the program.

@@ -183,6 +183,25 @@ test "muted frames are excused while a track is crossing" {
   expect spectrogram.tracks(followed()).map(times_of) == [(0.0, 3.984), (0.0, 3.984)]
 }
 
+test "a tone that bends during a crossing breaks its track, unless it may stray that far" {
+  spectrogram = Plan(8000.0, 512, 128).analyze(List.filled_by(32_000, n => {
+    time = F64(n) / 8000.0
+    cycles = (500.0 + 50.0 * time) * time + 50.0 * max(time - 2.0, 0.0).powi(2)
+    (tau * cycles).sin() + 0.4 * (tau * 701.0 * time).sin()
+  }))
+
+  expect spectrogram.tracks(followed()).size == 3
+  expect spectrogram.tracks(followed(Following { max_stray: 80.0 })).map(times_of)
+    == [(0.0, 3.984), (0.0, 3.984)]
+}
+
+test "tones that meet before their tracks settle aren't crossing" {
+  tracks =
+    sweeping(4, [Sweep { ..glide_and_hum[0], from: 680.0 }, glide_and_hum[1]]).tracks(followed())
+  expect tracks.map(track => track.blended().size) == [0, 0]
+  expect tracks[0].strongest().amplitude > 1.3
+}
+
 // A track in the slow model, with the frames that it has missed since its last peak.
 data SlowTrack { peaks: List<Peak>, counted: Int = 0, excused: Int = 0 }
 
