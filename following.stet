@@ -13,10 +13,11 @@ import ./src/crossings { Heading, find_crossings }
 // than half of `max_crossing` before or after. A peak that either takes then is blended, and a
 // frame that it misses doesn't count toward `max_gap`.
 pub data Following {
-  max_stray: F64,             // The most hertz between a peak and its track's course.
-  memory: Int = 16,           // In peaks.
+  max_stray: F64,  // The most hertz between a peak and its track's course.
+  memory: Int = 16,  // In peaks.
   crossing_width: F64 = 4.0,  // In bins.
-  max_crossing: Int = 200,    // In frames. It's also the most that are excused between two peaks.
+  max_crossing: Int = 200,  // In frames. It's also the most that are excused between two peaks.
+  leave_out_blended: Bool = false,  // Tracks still take blended peaks, but don't report them.
 }
 
 fn Following.check(self) fails RulesError {
@@ -240,6 +241,45 @@ fn end_lost_followers(
   for index in reverse 0..open.size {
     if not open[index].can_reach(next_frame, rules) { ended.push(open.swap_remove(index).track) }
   }
+}
+
+// Returns the tracks without their blended peaks, in no particular order.
+fn without_blended(
+  take tracks: List<Track>,
+  rules: TrackRules,
+  following: Following,
+) -> List<Track> {
+  var clear = List<Track>()
+  for track in take tracks {
+    if track.peaks.any(peak => peak.is_blended) {
+      clear.append(track.clear_parts(rules, following))
+    } else {
+      clear.push(track)
+    }
+  }
+
+  clear
+}
+
+// A track's clear peaks, usually as one track. But blended peaks can bridge more than `max_jump`,
+// and there it's cut. The part after a cut has a course of its own, which it has to keep too.
+fn Track.clear_parts(self, rules: TrackRules, following: Following) -> List<Track> {
+  limits = Limits { max_stray: following.max_stray, max_jump: rules.max_jump }
+  var parts = List<Track>(), latest = Follower(@first(), following.memory)
+  for at in 1..@peaks.size {
+    peak = @peaks[at]
+    if peak.is_blended { continue }
+
+    if latest.bidder(peak.frame).may_take(peak.frequency, limits) {
+      latest.add(peak, is_blended: false)
+    } else {
+      parts.push(latest.track)
+      latest = Follower(peak, following.memory)
+    }
+  }
+
+  parts.push(latest.track)
+  parts
 }
 
 pub spec fn Following.is_valid(self) -> Bool {

@@ -6,7 +6,11 @@ import ./src/models { cosines, noise, slow_line }
 data Sweep { amplitude: F64, from: F64, slope: F64 = 0.0 }
 
 fn sweeping(seconds: Int, sweeps: [Sweep]) -> Spectrogram {
-  Plan(8000.0, 512, 128).analyze(List.filled_by(8000 * seconds, n => {
+  Plan(8000.0, 512, 128).analyze(samples_of(8000 * seconds, sweeps))
+}
+
+fn samples_of(length: Size, sweeps: [Sweep]) -> List<F64> {
+  List.filled_by(length, n => {
     time = F64(n) / 8000.0
     var sample = 0.0
     for sweep in sweeps {
@@ -15,7 +19,7 @@ fn sweeping(seconds: Int, sweeps: [Sweep]) -> Spectrogram {
     }
 
     sample
-  }))
+  })
 }
 
 const unfollowed = TrackRules { min_amplitude: 0.05, max_jump: 150.0, max_gap: 2, min_peaks: 10 }
@@ -200,6 +204,85 @@ test "tones that meet before their tracks settle aren't crossing" {
     sweeping(4, [Sweep { ..glide_and_hum[0], from: 680.0 }, glide_and_hum[1]]).tracks(followed())
   expect tracks.map(track => track.blended().size) == [0, 0]
   expect tracks[0].strongest().amplitude > 1.3
+}
+
+const clear_only = followed(Following { ..settings, leave_out_blended: true })
+
+test "with blended peaks left out, a glide and a hum each read their own strength throughout" {
+  tracks = sweeping(4, glide_and_hum).tracks(clear_only)
+  expect sizes_of(tracks) == [172, 172]
+  for at, track in tracks {
+    expect times_of(track) == (0.0, 3.984)
+    amplitude = glide_and_hum[at].amplitude
+    for peak in track.peaks {
+      expect not peak.is_blended and not (1.376 < peak.time < 2.64)
+      if 0.064 <= peak.time <= 3.92 { expect peak.amplitude.is_near(amplitude, 0.01 * amplitude) }
+    }
+  }
+}
+
+test "a recording that stops during a crossing ends its tracks at their last clear peaks" {
+  spectrogram = Plan(8000.0, 512, 128).analyze(samples_of(20_000, glide_and_hum))
+  tracks = spectrogram.tracks(clear_only)
+  expect sizes_of(tracks) == [87, 87]
+  expect tracks.map(track => track.lifetime()) == [1.376, 1.376]
+  expect_tone(tracks[0], to: 637.6, strongest: 1.0)
+  expect_tone(tracks[1], to: 700.9, strongest: 0.4)
+
+  blended = spectrogram.tracks(followed())
+  expect blended.map(track => track.lifetime()) == [2.496, 2.496]
+  expect_tone(blended[0], to: 751.1, strongest: 1.0)
+  expect_tone(blended[1], to: 693.3, strongest: 0.4)
+}
+
+test "peaks that are left out don't count toward min_peaks" {
+  spectrogram = sweeping(4, glide_and_hum)
+  expect spectrogram.tracks(TrackRules { ..clear_only, min_peaks: 172 }).size == 2
+  expect spectrogram.tracks(TrackRules { ..clear_only, min_peaks: 173 }).size == 0
+  expect spectrogram.tracks(TrackRules { ..followed(), min_peaks: 173 }).size == 2
+}
+
+test "a run-up keeps its four tracks with blended peaks left out" {
+  tracks = sweeping(8, run_up).tracks(clear_only)
+  expect sizes_of(tracks) == [402, 451, 467, 320]
+  expect tracks.map(times_of) == List.filled(4, (0.0, 7.984))
+  expect_run_up(tracks)
+  expect_tone(tracks[2], to: 2215.8, strongest: 0.299)
+}
+
+test "frames that are left out aren't a gap, but muted ones after the crossing are" {
+  var spectrogram = sweeping(4, glide_and_hum)
+  spectrogram.mute(Region { start: 3.0, end: 3.2 })
+  tracks = spectrogram.tracks(clear_only)
+  expect sizes_of(tracks) == [109, 109, 49, 49]
+  expect tracks.map(times_of) == [(0.0, 2.976), (0.0, 2.976), (3.216, 3.984), (3.216, 3.984)]
+}
+
+test "close tones that never cross have nothing to leave out" {
+  spectrogram =
+    sweeping(4, [Sweep { amplitude: 1.0, from: 1000.0 }, Sweep { amplitude: 1.0, from: 1050.0 }])
+  tracks = spectrogram.tracks(clear_only)
+  expect sizes_of(tracks) == [250, 250]
+  expect tracks == spectrogram.tracks(followed())
+}
+
+test "with blended peaks left out, an empty signal has no tracks and a bad stray is refused" {
+  spectrogram = sweeping(0, [])
+  expect spectrogram.tracks(clear_only).is_empty()
+  following = Following { max_stray: -1.0, leave_out_blended: true }
+  expect spectrogram.tracks(followed(following)) fails :bad_max_stray
+}
+
+test "a track is cut where leaving its blended peaks out would make it jump too far" {
+  spectrogram = sweeping(4, glide_and_hum)
+  expect sizes_of(spectrogram.tracks(TrackRules { ..followed(), max_jump: 126.0 })) == [250, 208]
+  expect sizes_of(spectrogram.tracks(TrackRules { ..clear_only, max_jump: 127.0 })) == [172, 172]
+
+  rules = TrackRules { ..clear_only, max_jump: 126.0 }
+  tracks = spectrogram.tracks(rules)
+  expect sizes_of(tracks) == [87, 172, 85]
+  expect tracks.map(times_of) == [(0.0, 1.376), (0.0, 3.984), (2.64, 3.984)]
+  expect sizes_of(spectrogram.tracks(TrackRules { ..rules, min_peaks: 86 })) == [87, 172]
 }
 
 // A track in the slow model, with the frames that it has missed since its last peak.

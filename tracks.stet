@@ -125,6 +125,8 @@ fn Spectrogram.all_tracks(self, rules: TrackRules) -> List<Track> {
   proved require if rules.following is some(following) { following.is_valid() }
 
   match rules.following {
+    some(following) if following.leave_out_blended =>
+      without_blended(@followed_tracks(rules, following), rules, following)
     some(following) => @followed_tracks(rules, following)
     none => @nearest_tracks(rules)
   }
