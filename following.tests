@@ -285,6 +285,23 @@ test "a track is cut where leaving its blended peaks out would make it jump too 
   expect sizes_of(spectrogram.tracks(TrackRules { ..rules, min_peaks: 86 })) == [87, 172]
 }
 
+test "the part after a cut is cut again where it strays from its own course" {
+  // The first three peaks set a course that rises by 30 Hz a frame, but a new one starts level.
+  frequencies = [100.0, 115.0, 145.0, 175.0, 205.0, 235.0]
+  track = Track {
+    peaks: List.filled_by(6, frame => {
+      frequency = frequencies[frame]
+      Peak { frame, bin: 1, time: F64(frame), frequency, amplitude: 1.0, is_blended: frame == 3 }
+    }),
+  }
+
+  following = Following { ..settings, memory: 2 }
+  expect sizes_of(track.clear_parts(followed(following), following)) == [5]
+  expect sizes_of(
+    track.clear_parts(TrackRules { ..followed(following), max_jump: 50.0 }, following)
+  ) == [3, 1, 1]
+}
+
 // A track in the slow model, with the frames that it has missed since its last peak.
 data SlowTrack { peaks: List<Peak>, counted: Int = 0, excused: Int = 0 }
 
@@ -361,7 +378,27 @@ fn slow_following(
     for peak in free { tracks.push(SlowTrack { peaks: [peak] }) }
   }
 
-  tracks.map(track => track.peaks).filter(peaks => peaks.size >= rules.min_peaks)
+  var reported = tracks.map(track => track.peaks)
+  if following.leave_out_blended {
+    reported = reported.flat_map(peaks => slow_clear_parts(peaks, rules.max_jump, following))
+    reported.sort_by(peaks => (peaks[0].frame, peaks[0].bin))
+  }
+
+  reported.filter(peaks => peaks.size >= rules.min_peaks)
+}
+
+// Only a jump cuts the first part. The later ones have new courses, so a stray cuts them too.
+fn slow_clear_parts(peaks: [Peak], max_jump: F64, following: Following) -> List<List<Peak>> {
+  var parts: List<List<Peak>> = [[peaks[0]]]
+  for peak in peaks[1..].filter(peak => not peak.is_blended) {
+    part = parts[parts.size - 1]
+    jumps = not peak.frequency.is_near(part[part.size - 1].frequency, max_jump)
+    course = slow_course(part, following.memory).at(F64(peak.frame))
+    strays = parts.size > 1 and not peak.frequency.is_near(course, following.max_stray)
+    if jumps or strays { parts.push([peak]) } else { parts[parts.size - 1].push(peak) }
+  }
+
+  parts
 }
 
 type Few = Int where 0 <= it <= 5
@@ -415,8 +452,12 @@ test "following agrees with trying every pair, through gaps and a mute" (
   choices: Choices,
 ) {
   spectrogram = noise_with_a_mute(length, seed, muted_frames)
-  expect spectrogram.tracks(choices.rules()).map(track => track.peaks)
-    == slow_following(spectrogram, choices.rules(), choices.following())
+  for leave_out_blended in [false, true] {
+    following = Following { ..choices.following(), leave_out_blended }
+    rules = TrackRules { ..choices.rules(), following }
+    expect spectrogram.tracks(rules).map(track => track.peaks)
+      == slow_following(spectrogram, rules, following)
+  }
 }
 
 test "in noise, each peak is in one followed track, near its course, and never strongest if blended" (
@@ -436,11 +477,32 @@ test "in noise, each peak is in one followed track, near its course, and never s
   for track in tracks {
     expect track.strongest()
       == track.peaks.filter(peak => not peak.is_blended).max_by(peak => peak.amplitude)
-    for at in 1..track.peaks.size {
-      peak = track.peaks[at]
-      course = slow_course(track.peaks[..at], following.memory).at(F64(peak.frame))
-      expect peak.frequency.is_near(course, following.max_stray + 1e-9)
-      expect peak.frequency.is_near(track.peaks[at - 1].frequency, rules.max_jump)
-    }
+    expect_allowed_steps(track, rules.max_jump, following)
+  }
+}
+
+test "in noise, leaving blended peaks out keeps just the clear ones, and every step is allowed" (
+  length: u8,
+  seed: u8,
+  muted_frames: Few,
+  choices: Choices,
+) {
+  spectrogram = noise_with_a_mute(length, seed, muted_frames)
+  rules = TrackRules { ..choices.rules(), min_peaks: 1 }
+  clear =
+    spectrogram.tracks(rules).flat_map(track => track.peaks.filter(peak => not peak.is_blended))
+  following = Following { ..choices.following(), leave_out_blended: true }
+  tracks = spectrogram.tracks(TrackRules { ..rules, following })
+  expect tracks.flat_map(track => track.peaks).sorted_by(peak => (peak.frame, peak.bin))
+    == clear.sorted_by(peak => (peak.frame, peak.bin))
+  for track in tracks { expect_allowed_steps(track, rules.max_jump, following) }
+}
+
+fn expect_allowed_steps(track: Track, max_jump: F64, following: Following) {
+  for at in 1..track.peaks.size {
+    peak = track.peaks[at]
+    course = slow_course(track.peaks[..at], following.memory).at(F64(peak.frame))
+    expect peak.frequency.is_near(course, following.max_stray + 1e-9)
+    expect peak.frequency.is_near(track.peaks[at - 1].frequency, max_jump)
   }
 }
