@@ -41,6 +41,12 @@ fn main() {
       following,
     }))
 
+    _ = timed("leave out blends", () => spectrogram.tracks(TrackRules {
+      min_amplitude: 0.0,
+      max_jump: F64.infinity(),
+      following: Following { ..following, leave_out_blended: true },
+    }))
+
     timed("mute", () => spectrogram.mute(Region { high: 100.0 }))
     timed("mask", () => spectrogram.apply_mask(cell => min(cell.amplitude, 1.0)))
 

@@ -57,8 +57,8 @@ fn follows_crossings() -> Bool {
   })
 
   spectrogram = Plan(8000.0, size: 512, hop: 128).analyze(signal)
-  [64, 1000].all(memory => {
-    following = Following { max_stray: 20.0, memory, max_crossing: 400 }
+  [(64, false), (1000, false), (64, true), (1000, true)].all(((memory, leave_out_blended)) => {
+    following = Following { max_stray: 20.0, memory, max_crossing: 400, leave_out_blended }
     tracks = spectrogram.tracks(TrackRules {
       min_amplitude: 0.05,
       max_jump: 150.0,
@@ -71,6 +71,7 @@ fn follows_crossings() -> Bool {
       and every at, (frequency, amplitude) in [(3200.0, 1.0), (1000.0, 0.4), (600.0, 0.8)] {
         tracks[at].last().frequency.is_near(frequency, 5.0)
           and tracks[at].strongest().amplitude.is_near(amplitude, 0.01 * amplitude)
+          and tracks[at].peaks.any(peak => peak.is_blended) != leave_out_blended
       }
   })
 }
