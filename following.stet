@@ -243,19 +243,69 @@ fn end_lost_followers(
   }
 }
 
-// Returns the tracks without their blended peaks, in no particular order.
+// Returns the followed tracks without their blended peaks, in no particular order.
+fn Spectrogram.clear_tracks(self, rules: TrackRules, following: Following) -> List<Track> {
+  proved require @plan.measures_tones and rules.max_gap >= 0
+  proved require identical(rules.following, some(following)) and following.is_valid()
+
+  claim every track in result {
+    track.is_clear_part(rules, following) and @has_peaks_of(track, rules)
+  }
+
+  claim every frame: Int {
+    every bin: Int { times_used(result, frame, bin) <= 1 }
+  }
+
+  claim holds_clear_peaks_of(result, @followed_tracks(rules, following))
+  claim keeps_whole(result, @followed_tracks(rules, following), rules.max_jump)
+
+  without_blended(@followed_tracks(rules, following), rules, following)
+}
+
 fn without_blended(
   take tracks: List<Track>,
   rules: TrackRules,
   following: Following,
 ) -> List<Track> {
+  proved require following.is_valid()
+  proved require every track in tracks { track.is_followed(rules, following) }
+
+  claim every part in result { part.is_clear_part(rules, following) }
+  claim holds_clear_peaks_of(result, old tracks)
+  claim every part in result {
+    every peak in part.peaks {
+      any track in old tracks { is_among(peak, track.peaks) }
+    }
+  }
+
+  claim keeps_whole(result, old tracks, rules.max_jump)
+  claim every frame: Int {
+    every bin: Int {
+      times_used(result, frame, bin) <= times_used(old tracks, frame, bin)
+    }
+  }
+
   var clear = List<Track>()
-  for track in take tracks {
+  for at, track in take tracks {
+    invariant every part in clear { part.is_clear_part(rules, following) }
+    invariant holds_clear_peaks_of(clear, (old tracks)[..at])
+    invariant keeps_whole(clear, (old tracks)[..at], rules.max_jump)
+    invariant every frame: Int {
+      every bin: Int {
+        times_used(clear, frame, bin) <= times_used((old tracks)[..at], frame, bin)
+      }
+    }
+
+    spec next = clear.size
+    spec kept = clear_peaks(track.peaks)
     if track.peaks.any(peak => peak.is_blended) {
       clear.append(track.clear_parts(rules, following))
     } else {
+      proof filter_all(track.peaks, peak => not peak.is_blended)
       clear.push(track)
     }
+
+    prove if steps_within(kept, rules.max_jump) { identical(clear[next].peaks, kept) }
   }
 
   clear
@@ -264,14 +314,54 @@ fn without_blended(
 // A track's clear peaks, usually as one track. But blended peaks can bridge more than `max_jump`,
 // and there it's cut. The part after a cut has a course of its own, which it has to keep too.
 fn Track.clear_parts(self, rules: TrackRules, following: Following) -> List<Track> {
+  proved require following.is_valid() and @is_followed(rules, following)
+
+  claim every part in result { part.is_clear_part(rules, following) }
+  claim every part in result {
+    every peak in part.peaks { is_among(peak, @peaks) }
+  }
+
+  claim every frame: Int {
+    every bin: Int {
+      times_used(result, frame, bin) == clear_count_at(@peaks, frame, bin)
+    }
+  }
+
+  claim if steps_within(clear_peaks(@peaks), rules.max_jump) {
+    result.size == 1 and identical(result[0].peaks, clear_peaks(@peaks))
+  }
+
   limits = Limits { max_stray: following.max_stray, max_jump: rules.max_jump }
   var parts = List<Track>(), latest = Follower(@first(), following.memory)
   for at in 1..@peaks.size {
+    invariant every part in parts { part.is_clear_part(rules, following) }
+    invariant latest.track.is_clear_part(rules, following)
+    invariant latest.course.memory == following.memory
+    invariant latest.track.last().frame <= @peaks[at - 1].frame
+    invariant every part in parts {
+      every peak in part.peaks { is_among(peak, @peaks) }
+    }
+
+    invariant every peak in latest.track.peaks { is_among(peak, @peaks) }
+    invariant every frame: Int {
+      every bin: Int {
+        times_used(parts, frame, bin) + count_at(latest.track.peaks, frame, bin)
+          == clear_count_at(@peaks[..at], frame, bin)
+      }
+    }
+
+    invariant if steps_within(clear_peaks(@peaks), rules.max_jump) {
+      parts.is_empty() and identical(latest.track.peaks, clear_peaks(@peaks[..at]))
+    }
+
     peak = @peaks[at]
     if peak.is_blended { continue }
 
+    spec before = latest
+    proof clear_step_is_allowed(self, at, rules.max_jump, following)
     if latest.bidder(peak.frame).may_take(peak.frequency, limits) {
       latest.add(peak, is_blended: false)
+      proof part_stays_clear(before.track, latest.track, peak, rules, following)
     } else {
       parts.push(latest.track)
       latest = Follower(peak, following.memory)
@@ -288,16 +378,47 @@ pub spec fn Following.is_valid(self) -> Bool {
 
 // Each peak is within `max_stray` of the course that the clear peaks before it gave.
 pub spec fn Track.keeps_course(self, following: Following) -> Bool {
-  every at in 1..@peaks.size {
-    course = line_of(clear_points(@peaks[..at]), following.memory)
-    (@peaks[at].frequency - course.at(F64(@peaks[at].frame))).abs() <= following.max_stray
-  }
+  every at in 1..@peaks.size { is_on_course(@peaks[at], @peaks[..at], following) }
+}
+
+spec fn is_on_course(peak: Peak, earlier: [Peak], following: Following) -> Bool {
+  course = line_of(clear_points(earlier), following.memory)
+  (peak.frequency - course.at(F64(peak.frame))).abs() <= following.max_stray
 }
 
 spec fn clear_points(peaks: [Peak]) -> [Point] {
   peaks
     .filter(peak => not peak.is_blended)
     .map(peak => Point { frame: F64(peak.frame), frequency: peak.frequency })
+}
+
+pub spec fn clear_peaks(peaks: [Peak]) -> [Peak] { peaks.filter(peak => not peak.is_blended) }
+
+spec fn clear_count_at(peaks: [Peak], frame: Int, bin: Int) -> Int {
+  peaks.count(peak => peak.frame == frame and peak.bin == bin and not peak.is_blended)
+}
+
+// The parts hold each of the tracks' clear peaks just as often, and no other peak.
+pub spec fn holds_clear_peaks_of(parts: [Track], tracks: [Track]) -> Bool {
+  every frame: Int {
+    every bin: Int {
+      times_used(parts, frame, bin) == tracks.sum(track => clear_count_at(track.peaks, frame, bin))
+    }
+  }
+}
+
+// A track whose clear peaks don't jump too far isn't cut.
+spec fn keeps_whole(parts: [Track], tracks: [Track], max_jump: F64) -> Bool {
+  every track in tracks {
+    clear = clear_peaks(track.peaks)
+    if steps_within(clear, max_jump) {
+      any part in parts { identical(part.peaks, clear) }
+    }
+  }
+}
+
+spec fn Track.is_clear_part(self, rules: TrackRules, following: Following) -> Bool {
+  @is_clear() and steps_within(@peaks, rules.max_jump) and @keeps_course(following)
 }
 
 spec fn Track.is_followed(self, rules: TrackRules, following: Following) -> Bool {
@@ -344,4 +465,46 @@ proof fn allowed_step_is_sound(
 
   prove after.track.obeys(rules)
   prove after.track.keeps_course(following)
+}
+
+proof fn part_stays_clear(
+  before: Track,
+  after: Track,
+  peak: Peak,
+  rules: TrackRules,
+  following: Following,
+) {
+  require before.is_clear_part(rules, following) and identical(after.peaks, before.peaks + [peak])
+  require not peak.is_blended and before.last().frame < peak.frame
+  require (peak.frequency - before.last().frequency).abs() <= rules.max_jump
+  require is_on_course(peak, before.peaks, following)
+
+  claim after.is_clear_part(rules, following)
+
+  prove every at in 0..=before.peaks.size { identical(after.peaks[..at], before.peaks[..at]) }
+  prove steps_within(after.peaks, rules.max_jump)
+  prove after.keeps_course(following)
+}
+
+// Without the blended peaks before it, a peak is still on course, and follows the last clear one.
+proof fn clear_step_is_allowed(track: Track, at: Int, max_jump: F64, following: Following) {
+  require 1 <= at < track.peaks.size, not track.peaks[at].is_blended, track.keeps_course(following)
+
+  spec before = clear_peaks(track.peaks[..at])
+  claim is_on_course(track.peaks[at], before, following)
+  claim before.size >= 1
+  claim if steps_within(clear_peaks(track.peaks), max_jump) {
+    (track.peaks[at].frequency - before[before.size - 1].frequency).abs() <= max_jump
+  }
+
+  prove identical(clear_points(before), clear_points(track.peaks[..at])) by {
+    filter_all(before, peak => not peak.is_blended)
+  }
+
+  filter_join(track.peaks[..at], track.peaks[at..], peak => not peak.is_blended)
+  filter_join([track.peaks[at]], track.peaks[at + 1..], peak => not peak.is_blended)
+  prove identical(track.peaks[..at] + track.peaks[at..], track.peaks)
+  prove identical([track.peaks[at]] + track.peaks[at + 1..], track.peaks[at..])
+  prove identical(clear_peaks(track.peaks)[before.size], track.peaks[at])
+  prove identical(clear_peaks(track.peaks)[before.size - 1], before[before.size - 1])
 }

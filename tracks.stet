@@ -70,7 +70,16 @@ pub fn Spectrogram.tracks(self, rules: TrackRules) -> List<Track> fails RulesErr
       and (if rules.following is some(following) { following.is_valid() })
       and @plan.measures_tones)
   claim if succeeds {
-    every track in result { track.obeys(rules) and track.peaks.size >= rules.min_peaks }
+    every track in result {
+      steps_within(track.peaks, rules.max_jump) and track.peaks.size >= rules.min_peaks
+    }
+  }
+
+  // Blended peaks that are left out can leave a hole of any length.
+  claim if succeeds {
+    every track in result {
+      if rules.leaves_out_blended() { track.is_clear() } else { track.obeys(rules) }
+    }
   }
 
   claim if succeeds {
@@ -97,8 +106,22 @@ pub fn Spectrogram.tracks(self, rules: TrackRules) -> List<Track> fails RulesErr
     every track in result { @has_peaks_of(track, rules) }
   }
 
-  // No peak is left out, unless its track is too short.
-  claim if succeeds and rules.min_peaks <= 1 { @is_covered_by(result, rules) }
+  // No peak is left out, unless its track is too short, or it's blended and the rules say so.
+  claim if succeeds and rules.min_peaks <= 1 and not rules.leaves_out_blended() {
+    @is_covered_by(result, rules)
+  }
+
+  claim if succeeds and rules.following is some(following) and following.leave_out_blended {
+    followed = @followed_tracks(rules, following)
+    (if rules.min_peaks <= 1 { holds_clear_peaks_of(result, followed) })
+      and every track in followed {
+        clear = clear_peaks(track.peaks)
+        if clear.size >= rules.min_peaks and steps_within(clear, rules.max_jump) {
+          any whole in result { identical(whole.peaks, clear) }
+        }
+      }
+  }
+
   claim if succeeds {
     is_permutation(result, @all_tracks(rules).filter(track => track.peaks.size >= rules.min_peaks))
   }
@@ -112,11 +135,19 @@ pub fn Spectrogram.tracks(self, rules: TrackRules) -> List<Track> fails RulesErr
   if not @plan.measures_tones { fail UnfitWindow {} }
 
   tracks = @all_tracks(rules)
+  prove every track in tracks { @has_peaks_of(track, rules) }
   prove every track in tracks { track.never_runs_backward() } by {
     times_follow_frames(self, track, rules)
   }
 
-  long_tracks_in_order(tracks, rules.min_peaks)
+  spec all = tracks
+  long = long_tracks_in_order(tracks, rules.min_peaks)
+  prove every track in long {
+    any other in all { identical(other, track) }
+  }
+
+  prove every track in long { @has_peaks_of(track, rules) }
+  long
 }
 
 // Returns the tracks of any length, in no particular order.
@@ -125,8 +156,7 @@ fn Spectrogram.all_tracks(self, rules: TrackRules) -> List<Track> {
   proved require if rules.following is some(following) { following.is_valid() }
 
   match rules.following {
-    some(following) if following.leave_out_blended =>
-      without_blended(@followed_tracks(rules, following), rules, following)
+    some(following) if following.leave_out_blended => @clear_tracks(rules, following)
     some(following) => @followed_tracks(rules, following)
     none => @nearest_tracks(rules)
   }
@@ -330,6 +360,18 @@ pub spec fn Track.obeys(self, rules: TrackRules) -> Bool {
   }
 }
 
+// Each step goes to a later frame, and jumps no more than this.
+pub spec fn steps_within(peaks: [Peak], max_jump: F64) -> Bool {
+  every at in 1..peaks.size {
+    (peaks[at].frequency - peaks[at - 1].frequency).abs() <= max_jump
+      and peaks[at - 1].frame < peaks[at].frame
+  }
+}
+
+pub spec fn TrackRules.leaves_out_blended(self) -> Bool {
+  @following is some(following) and following.leave_out_blended
+}
+
 pub spec fn TrackRules.most_excused(self) -> Int {
   if @following is some(following) { following.max_crossing } else { 0 }
 }
@@ -392,7 +434,7 @@ spec fn count_at(peaks: [Peak], frame: Int, bin: Int) -> Int {
 }
 
 proof fn times_follow_frames(spectrogram: Spectrogram, track: Track, rules: TrackRules) {
-  require track.obeys(rules), spectrogram.has_peaks_of(track, rules)
+  require steps_within(track.peaks, rules.max_jump), spectrogram.has_peaks_of(track, rules)
 
   claim track.never_runs_backward()
 
