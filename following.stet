@@ -359,10 +359,13 @@ fn Track.clear_parts(self, rules: TrackRules, following: Following) -> List<Trac
 
     spec before = latest
     proof clear_step_is_allowed(self, at, rules.max_jump, following)
+    proof bids_on_course(latest, peak, following)
     if latest.bidder(peak.frame).may_take(peak.frequency, limits) {
       latest.add(peak, is_blended: false)
       proof part_stays_clear(before.track, latest.track, peak, rules, following)
     } else {
+      // The first part has the whole track's course, so the first cut is always at a jump.
+      prove not steps_within(clear_peaks(@peaks), rules.max_jump)
       parts.push(latest.track)
       latest = Follower(peak, following.memory)
     }
@@ -467,6 +470,13 @@ proof fn allowed_step_is_sound(
   prove after.track.keeps_course(following)
 }
 
+proof fn bids_on_course(follower: Follower, peak: Peak, following: Following) {
+  require follower.course.memory == following.memory
+
+  claim is_on_course(peak, follower.track.peaks, following)
+    == ((peak.frequency - follower.course.line.at(F64(peak.frame))).abs() <= following.max_stray)
+}
+
 proof fn part_stays_clear(
   before: Track,
   after: Track,
@@ -482,7 +492,6 @@ proof fn part_stays_clear(
   claim after.is_clear_part(rules, following)
 
   prove every at in 0..=before.peaks.size { identical(after.peaks[..at], before.peaks[..at]) }
-  prove steps_within(after.peaks, rules.max_jump)
   prove after.keeps_course(following)
 }
 
@@ -497,14 +506,8 @@ proof fn clear_step_is_allowed(track: Track, at: Int, max_jump: F64, following: 
     (track.peaks[at].frequency - before[before.size - 1].frequency).abs() <= max_jump
   }
 
-  prove identical(clear_points(before), clear_points(track.peaks[..at])) by {
-    filter_all(before, peak => not peak.is_blended)
-  }
+  prove identical(clear_points(before), clear_points(track.peaks[..at]))
 
   filter_join(track.peaks[..at], track.peaks[at..], peak => not peak.is_blended)
-  filter_join([track.peaks[at]], track.peaks[at + 1..], peak => not peak.is_blended)
-  prove identical(track.peaks[..at] + track.peaks[at..], track.peaks)
-  prove identical([track.peaks[at]] + track.peaks[at + 1..], track.peaks[at..])
   prove identical(clear_peaks(track.peaks)[before.size], track.peaks[at])
-  prove identical(clear_peaks(track.peaks)[before.size - 1], before[before.size - 1])
 }

@@ -178,6 +178,7 @@ fn Spectrogram.nearest_tracks(self, rules: TrackRules) -> List<Track> {
 
   var open = List<Track>(), ended = List<Track>()
   for frame in 0..@frames.size {
+    // An open track can still take a peak in this frame.
     invariant every track in open { track.obeys(rules) and track.can_reach(frame, rules) }
     invariant every track in ended { track.obeys(rules) }
     invariant every other: Int {
