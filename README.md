@@ -81,7 +81,7 @@ Without `following`, the hum breaks into two tracks and the rising tone reads 1.
 - A track's **course** is the least-squares line of frequency against time through its latest `memory` clear peaks, and is level if there's just one. With that many, the track is **settled**.
 - A peak can only join a track within `max_stray` of its course, and `max_jump` of its last peak. Settled tracks choose first, and then the rest. Within each kind, those heard in the frame before go first, and the least stray wins.
 - Two settled tracks are **crossing** while their courses are within `crossing_width`, and meet no more than half of `max_crossing` before or after.
-- A peak that a track takes while crossing is **blended**, and every other is clear. It keeps its measured frequency and amplitude, and counts toward `min_peaks`, `first()`, `last()` and `lifetime()`. It never steers the course or counts as the strongest.
+- A peak that a track takes while crossing is **blended**, and every other is clear. It keeps its measured frequency and amplitude, and counts toward `min_peaks`, `first()`, `last()` and `lifetime()`, unless you leave it out. It never steers the course or counts as the strongest.
 - Frames that a track misses while crossing don't count toward `max_gap`, up to `max_crossing` of them between two peaks. Nothing is filled in for them.
 
 | Setting | Default | How to choose it |
@@ -90,6 +90,7 @@ Without `following`, the hum breaks into two tracks and the rising tone reads 1.
 | `memory`, in peaks | 16 | A longer one steadies a course in noise. A shorter one follows bends, and settles sooner. |
 | `crossing_width`, in bins | 4 | The distance at which two tones disturb each other. That's about 4 under Hann, and more under Blackman or Blackman-Harris, or beside a much louder tone. |
 | `max_crossing`, in frames | 200 | At least the frames that two tones spend within the width: twice the width in hertz, over the hertz a frame by which they close. The example needs 2 × 62.5 / 1.6 = 78. Much more can blend steady neighbors whose courses wobble. |
+| `leave_out_blended` | `false` | Turn it on to plot or measure each tone's level or frequency, as below. Leave it off to see how long a track was heard, crossings included. |
 | `max_jump`, in hertz | None | It limits the step over a crossing too. Allow for all that a tone moves while it's hidden, and for a shared peak that lies off its course. Twice the width in hertz suits a tone that crosses a hum, and two that move the same way need more. It can be generous, since `max_stray` keeps tones apart. |
 
 The stray and the width may be infinite. A negative or NaN setting, or a memory under 2, is refused by name.
@@ -100,6 +101,17 @@ The stray and the width may be infinite. A negative or NaN setting, or a memory 
 - A blended peak measures both tones, so don't read either one's frequency or strength from it. A tone that's loudest during a crossing is reported at its loudest outside it.
 - Tracks of noise settle and cross too, even those that `min_peaks` drops, and so blend a real tone's peaks. Keep `min_amplitude` above the noise.
 - Following usually takes up to twice as long as plain tracking, in noise too, or three times with a long `max_gap`. The time grows with the tracks that are open, and some settings keep thousands open in noise. A `memory` of 2 to 4 took up to 13 times as long. With a `max_stray` under a tenth of a bin as well, or with that stray and a `max_gap` of 200, it took up to 40 times.
+
+### Leaving blended peaks out
+Blended peaks spoil a plot: in the example, the tone of 1 swings from 0.72 to 1.40 while it crosses the hum. With `Following { max_stray: 20.0, leave_out_blended: true }`, no track holds one, and the example prints:
+```text
+500 to 898 Hz at 1.00, with 0 of 172 peaks blended
+704 to 700 Hz at 0.40, with 0 of 172 peaks blended
+```
+- A track still takes blended peaks as it goes, so they keep it alive, and neither go to another track nor start one. Their frames don't count toward `max_gap`, and nothing is filled in for them.
+- `min_peaks`, `first()`, `last()` and `lifetime()` go by the clear peaks. So a recording that stops during a crossing has tracks that end before it.
+- **`max_jump` still limits every step that you get,** so it has to cover all that a tone moves during a whole crossing. For a tone that crosses a hum, that's a little over twice the width in hertz: the example needs 127. Crossings that overlap need more. With too little, the track is cut in two there. The later part is a track of its own: it needs `min_peaks`, and is cut again where a peak strays from its own course.
+- It takes about as long as following without it.
 
 ## Choosing a size and a hop
 - Bins are `sample_rate / size` hertz apart. Under the Hann window, tones need about four bins between them to be measured well, and two from 0 Hz and from half the sample rate.
@@ -160,9 +172,10 @@ These are proved for every input, for calls that return. The laws that span call
 - **Refusing a window.** `peaks` fails exactly if the plan found its window unfit, which is never so for a named one. `tracks` fails exactly then, or for a negative or NaN rule or setting, or a `memory` under 2. Which error it gives is only tested. Telling which custom windows are unfit is only tested.
 - **A frame's peaks** are exactly its bins that stood above their neighbors before any edit, aren't muted and reach `min_amplitude`. There can be one more below bin 5, for a tone that an offset hid. Each comes once, with its frame's time. What counts as a tie or as a hidden tone, and the refined frequency and amplitude, are only tested.
 - **After any mutes and masks,** a peak that stood above its neighbors has exactly its unedited frequency and at most its unedited amplitude, if it's still there at the same `min_amplitude`, of 0 or more. If its own cell is unchanged, then so is the peak. That its amplitude follows its cell's gains is only tested.
-- **Tracks** hold only peaks that `peaks` returns, unaltered but for `is_blended`, and none twice. Each peak of a frame centered on the signal joins a track, and a track is left out only if it has fewer than `min_peaks`. Tracks come in the order that they start. Which frames beyond the signal's ends are needed too is only tested.
-- **Each step of a track** goes to a later frame and no earlier time, jumps at most `max_jump` and skips at most `max_gap` frames, plus `max_crossing` if you follow. That peaks are linked at all, and which ones, is only tested.
+- **Tracks** hold only peaks that `peaks` returns, unaltered but for `is_blended`, and none twice. Each peak of a frame centered on the signal joins a track, unless it's blended and you leave those out, and a track is left out only if it has fewer than `min_peaks`. Tracks come in the order that they start. Which frames beyond the signal's ends are needed too is only tested.
+- **Each step of a track** goes to a later frame and no earlier time, jumps at most `max_jump` and skips at most `max_gap` frames, plus `max_crossing` if you follow. If you leave blended peaks out, it can skip any number. That peaks are linked at all, and which ones, is only tested.
 - **When you follow,** each peak after a track's first is within `max_stray` of a course that's worked out from the clear peaks before it, and from no blended one. That this course is their least-squares line is only tested, as is which peaks are blended and which missed frames are excused.
+- **When you leave blended peaks out,** no track holds one, and each clear peak is in exactly one track, unless that has fewer than `min_peaks`. A track whose clear peaks never jump more than `max_jump` is kept whole, if there are enough of them. Where the others are cut is only tested, and so is that the setting doesn't change how peaks are linked or which are blended.
 - **A track's strongest peak** is one of its clear peaks, and no clear one is stronger. Unless you follow, no peak is blended.
 
 These are only tested:
@@ -175,6 +188,6 @@ These are only tested:
 - A constant offset has no peaks and leaves those of tones alone, within the limits above.
 - A beep has a track wherever it lies in the signal, at any hop, under a flat window with any padding.
 - The closest track and peak are linked first, through gaps too. Tracks are compared with those of a slow version that tries every pair.
-- Followed tracks keep their tones through crossings. In noise, they match those of a slow version that fits each course afresh and tries every pair.
+- Followed tracks keep their tones through crossings. In noise, they match those of a slow version that fits each course afresh and tries every pair, with blended peaks kept or left out.
 
 Indexes and integer arithmetic are checked at run time. Passing `cell` or `peaks` a frame or a bin that doesn't exist panics, as does a NaN for `peaks`. A `size` too large for memory stops the program.
