@@ -169,16 +169,18 @@ These are proved for every input, for calls that return. The laws that span call
 - **Muting** zeroes exactly the cells whose extent touches the region, and leaves the others as they were. It's refused exactly if the region is backward or has a NaN, and then changes nothing.
 - **Extents** cover the signal from its first sample to its last and from 0 Hz to half the sample rate, and reach no farther. Each holds its cell's own time and frequency. Neighbors meet with no gap, and inside the signal that's halfway between their centers, within rounding. This is proved for sample rates from 1e-30 to 1e30. That bins are `sample_rate / size` hertz apart, and the seconds that `time` gives a frame, are only tested.
 - **A mask** is accepted exactly if every gain is from 0 to 1. Then each cell is multiplied by its own gain, and otherwise nothing changes. This covers a mask whose gain depends only on its cell. The amplitude that it's shown, and where in the extent its time and frequency lie, are only tested.
-- **Refusing a window.** `peaks` fails exactly if the plan found its window unfit, which is never so for a named one. `tracks` fails exactly then, or for a negative or NaN rule or setting, or a `memory` under 2. Which error it gives is only tested. Telling which custom windows are unfit is only tested.
-- **A frame's peaks** are exactly its bins that stood above their neighbors before any edit, aren't muted and reach `min_amplitude`. There can be one more below bin 5, for a tone that an offset hid. Each comes once, with its frame's time. What counts as a tie or as a hidden tone, and the refined frequency and amplitude, are only tested.
-- **After any mutes and masks,** a peak that stood above its neighbors has exactly its unedited frequency and at most its unedited amplitude, if it's still there at the same `min_amplitude`, of 0 or more. If its own cell is unchanged, then so is the peak. That its amplitude follows its cell's gains is only tested.
-- **Tracks** hold only peaks that `peaks` returns, unaltered but for `is_blended`, and none twice. Each peak of a frame centered on the signal joins a track, unless it's blended and you leave those out, and a track is left out only if it has fewer than `min_peaks`. Tracks come in the order that they start. Which frames beyond the signal's ends are needed too is only tested.
-- **Each step of a track** goes to a later frame and no earlier time, jumps at most `max_jump` and skips at most `max_gap` frames, plus `max_crossing` if you follow. If you leave blended peaks out, it can skip any number. That peaks are linked at all, and which ones, is only tested.
-- **When you follow,** each peak after a track's first is within `max_stray` of a course that's worked out from the clear peaks before it, and from no blended one. That this course is their least-squares line is only tested, as is which peaks are blended and which missed frames are excused.
-- **When you leave blended peaks out,** no track holds one, and each clear peak is in exactly one track, unless that has fewer than `min_peaks`. A track whose clear peaks never jump more than `max_jump` is kept whole, if there are enough of them. Where the others are cut is only tested, and so is that the setting doesn't change how peaks are linked or which are blended.
+- **Refusals.** `peaks` fails exactly if the plan found its window unfit, which is never so for a named one. `tracks` fails exactly then, or for a `memory` under 2, or for any other negative or NaN setting but `min_peaks`. Which error you get, and which custom windows are found unfit, are only tested.
+- **A frame's peaks** are exactly its bins that stood above their neighbors before any edit, aren't muted and reach `min_amplitude`, and at most one more below bin 5. Each comes once, with its frame's time. The extra one is meant for a tone that an offset hid, but that isn't proved: muting the lowest bins can give one for a knock, or for noise. What counts as a tie, and the refined frequency and amplitude, are only tested.
+- **No mute or mask moves a peak or makes it stronger,** and if the peak's own cell is unchanged, then so is the peak. This doesn't cover the extra peak below bin 5, or a negative `min_amplitude`. That the amplitude follows its cell's gains is only tested.
+- **Tracks** hold only peaks that `peaks` returns, unaltered but for `is_blended`, and none twice. They come in the order that they start. Unless you leave blended peaks out, each peak of a frame centered on the signal joins a track, and a track is dropped only if it has fewer than `min_peaks`.
+- **Each step of a track** goes to a later frame and no earlier time, and jumps at most `max_jump`. It skips at most `max_gap` frames, plus `max_crossing` if you follow. If you leave blended peaks out, it can skip any number.
+- **When you follow,** each peak after a track's first is within `max_stray` of a course that's worked out from the clear peaks before it, and from no blended one. That this course is their least-squares line is only tested.
+- **When you leave blended peaks out,** no track holds one. A track keeps all its clear peaks if it has `min_peaks` of them, and each is within `max_jump` of the clear one before. At a `min_peaks` of 1, no clear peak is lost. With a larger one, **a long track that's cut can lose some or all of its clear peaks,** since each piece needs `min_peaks`, and a piece can be a single peak.
 - **A track's strongest peak** is one of its clear peaks, and no clear one is stronger. Unless you follow, no peak is blended.
 
-These are only tested:
+No proof says that a track follows one tone, or that a clear peak measures just one. Only tests check which peaks are linked or blended, and that leaving blended peaks out changes neither. The same goes for which missed frames are excused, where a track is cut, and which frames beyond the signal's ends are tracked.
+
+These are also only tested:
 - The coefficients match the Fourier transform's definition, whatever the FFT's working memory held before.
 - An unedited signal comes back, with its offset, within 1e-14 of its scale under a named window with a hop from 1/128 to half of the size. With a shorter hop, that grows to `1e-16 * size / hop`. It's within 1e-9 at the faintest weight that's accepted. Uneven and negative weights rebuild too.
 - Muted tones vanish from the rebuilt signal.
