@@ -28,3 +28,38 @@ All of this went through a caller outside the project.
 - Rebuilding under each named window, at sizes from 1 to 65,537 with primes among them, and hops from 1/128 of the size to all of it.
 - The README's table of errors, beeps that might read too strong, an offset of 32,768, and mutes beside one slow tone.
 - Times on 20 seconds of 48 kHz noise, at sizes up to 65,536, with infinite and largest settings. No call to `tracks` took a second. The setting added little. Following took up to 7 times as long as plain tracking, where the noise hopped between bands under an infinite stray and jump.
+
+## 2027-01-08, second review, at d2385c6
+The code is as it was in the review above, so its findings still stand. This one looked elsewhere. Unless a case says otherwise, it has four seconds at 8,000 samples a second, size 512, hop 128, Hann, `min_amplitude` 0.05, `max_jump` 150, `max_gap` 2 and `min_peaks` 10, with no following.
+
+### Bugs
+**1. A mask can report one steady tone twice, where there's no offset.**
+- Input: `sin(2π 23.4t)`, then `apply_mask(cell => if cell.frequency < 20.0 { 0.2 } else { 1.0 })`, and `TrackRules { min_amplitude: 0.05, max_jump: 20.0 }`.
+- Right: one track of 250 peaks, as before the mask, with each peak scaled by its cell's gain. By rule 8, a mask makes up no peak, and can only uncover a tone that an offset hid. This tone already had a peak in every frame.
+- Seen: 42 tracks. 41 frames hold a second peak, four times as strong as the real one. At 0.432 s, the one peak at 23.3 Hz of 1.00 becomes 23.3 Hz of 0.20 and 31.2 Hz of 0.85. Under Hamming there are 64 tracks, with 119 extra peaks.
+- It breaks the same rule as bug 2 above, but with a lone tone, so check a fix against both. It only showed near 1.5 bins: from 23.35 to 23.85 Hz under Hann, and 23.05 to 23.45 under Hamming. Blackman and Blackman-Harris had none.
+
+**2. Muting along a track takes a minute and a half, where a second would do.**
+- Input: ten minutes of `sin(2π(440 + t)t)` at 48 kHz, with size 1,024 and hop 256, which is the README's benchmark without its noise. Get its one track, with `TrackRules { min_amplitude: 0.2, max_jump: 10.0 }`. To take that glide out, call `mute` for each of its 112,500 peaks, with `Region { start: peak.time, end: peak.time, low: peak.frequency - 150.0, high: peak.frequency + 150.0 }`.
+- Right: a second or so. Each mute touches about seven cells of one frame, and one mask that zeroes the same band takes 0.6 s. The README gives no warning about many mutes.
+- Seen: 87 s, and 94 s in another run. The time grows with the square of the length: 0.8 s for one minute of sound, 4.8 s for two and a half, and 23 s for five.
+
+### For the owner to decide
+These follow the rules as they're written, but can hurt.
+1. **Under Hamming, a lone steady tone has two false tracks that last as long as it does.** `10 sin(2π 1007t)` also gives tracks of 249 peaks at 935 and 1,079 Hz, of about 0.08 and 0.07. They look like real sidebands, and `min_peaks` can't drop them. Blackman can give one at 0.07% of the tone. The README warns of side lobes only for custom windows, and near a tone's ends.
+2. **A fast glide reads too weak, and the README gives no limit for glides.** A tone of 1 that rises at 600 Hz/s reads 0.96 to 0.97. At 1,000 Hz/s it's 0.89 to 0.93, and at 2,000 it's 0.69 to 0.78. So a run-up that gathers speed would seem to fade. Under the rectangle, at 2,000 Hz/s, it reads about 0.5, and has peaks up to 29 Hz off.
+3. **A tone that has stopped still crosses others.** Take a tone of 1 from 500 Hz at 100 Hz/s that stops at 1 s, 100 Hz short of a steady 0.4 at 701 Hz. Follow with a `max_stray` of 20, `leave_out_blended` on and a `max_gap` of 30. The hum loses 82 peaks, between 1.392 and 2.72 s, when nothing else is sounding. At a `max_gap` of 2 it keeps all 250. A lone tone whose track breaks can cross its own old course in the same way. Should a track cross others if it had gone quiet before it came near?
+4. **Following with no limit on gaps slows with the square of the length, even above the noise.** Ten minutes of 0.1 s chirps at random pitches (48 kHz, size 1,024, hop 256, `max_stray` 50, the largest `max_gap`) took 14 to 18 s. That's five or six times plain tracking, where the README says three. A `max_gap` of 200 took 1.1 s.
+5. **Three gaps that the README names can give a believable wrong answer.**
+   - A mute that's narrower than a tone hides its track, but leaves half of it. Mute 1,005 to 1,007.5 Hz on a tone of 1 at 1,007 Hz. There are no tracks, but the rebuilt signal holds the tone at 0.53.
+   - An uncovered tone can have a steady track at the wrong frequency. For `9.81 + sin(2π 25t)`, muted up to 15.625 Hz, all 247 peaks read 35.5 to 35.6 Hz. Nothing in a peak says that it was uncovered.
+   - A hop near the size is accepted, and a mute then makes spikes. Two seconds of a tone of 1 at 440 Hz and 0.5 at 3,003 Hz, muted from 2,900 to 3,100 Hz, rebuild with a sample of 2.7 at a hop of 500, and of 38 at 511.
+
+### Tried, with nothing wrong
+All of this went through a caller outside the project, which added the package as the README says.
+- About 4,900 custom windows: Kaiser, Gaussian and Tukey over their range, 18 flat tops and others, periodic and symmetric, at sizes from 256 to 4,096. None was refused. All were within the README's errors, but for one at 0.021 of a bin.
+- 1,500 random masks on noise. A mask and its complement rebuilt to the original, a refused mask changed nothing, and peaks from bin 5 up kept their frequencies and followed their gains through two masks.
+- The same signals times 2^800 and 2^-900, with the sample rate times 2^-30 and 2^30. Plain and followed tracks were linked the same.
+- 3,000 random mutes of a stretch, widened by half a frame, at odd and even sizes. Each silenced its stretch exactly, and left distant samples alone.
+- A constant, before and after muting its lowest bins, at sizes from 3 to 1,000,003. It never had a track.
+- Steady tones in frames of 8 to 40 samples, a tone on a slow swing, and following a lone tone through pauses, vibrato and a turn.
