@@ -285,6 +285,34 @@ test "a track is cut where leaving its blended peaks out would make it jump too 
   expect sizes_of(spectrogram.tracks(TrackRules { ..rules, min_peaks: 86 })) == [87, 172]
 }
 
+// A run-up that gathers speed, and passes a hum after three seconds.
+fn quickening_run_up() -> Spectrogram {
+  Plan(8000.0, 512, 128).analyze(List.filled_by(32_000, n => {
+    time = F64(n) / 8000.0
+    (tau * (200.0 * time + 75.0 * time.powi(3))).sin() + 0.4 * (tau * 2200.0 * time).sin()
+  }))
+}
+
+test "a fast tone keeps its clear peaks after a cut, as one track" {
+  tracks = quickening_run_up().tracks(TrackRules { ..clear_only, min_peaks: each(10, 1, 60) })
+  expect sizes_of(tracks) == [184, 244, 60]
+  expect tracks.map(times_of) == [(0.0, 2.928), (0.0, 3.984), (3.04, 3.984)]
+  expect tracks[2].first().frequency.is_near(2279.6, 0.5)
+  expect tracks[2].last().frequency.is_near(3768.0, 0.5)
+}
+
+test "the part after a cut needs min_peaks, and a larger max_jump spares the cut" {
+  spectrogram = quickening_run_up()
+  expect sizes_of(spectrogram.tracks(TrackRules { ..clear_only, min_peaks: 61 })) == [184, 244]
+  expect sizes_of(spectrogram.tracks(TrackRules { ..clear_only, max_jump: 160.0 })) == [244, 244]
+}
+
+test "crossings that overlap leave one hole, which max_jump has to cover" {
+  spectrogram = sweeping(4, glide_and_hum + [Sweep { amplitude: 0.4, from: 780.0 }])
+  expect sizes_of(spectrogram.tracks(clear_only)) == [87, 172, 171, 35]
+  expect sizes_of(spectrogram.tracks(TrackRules { ..clear_only, min_peaks: 100 })) == [172, 171]
+}
+
 test "the part after a cut is cut again where it strays from its own course" {
   // The first three peaks set a course that rises by 30 Hz a frame, but a new one starts level.
   frequencies = [100.0, 115.0, 145.0, 175.0, 205.0, 235.0]
