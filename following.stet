@@ -410,6 +410,30 @@ pub spec fn holds_clear_peaks_of(parts: [Track], tracks: [Track]) -> Bool {
   }
 }
 
+// The peaks start or end here, or else jump too far from the one before.
+pub spec fn breaks_at(peaks: [Peak], at: Int, max_jump: F64) -> Bool {
+  not (0 < at < peaks.size and (peaks[at].frequency - peaks[at - 1].frequency).abs() <= max_jump)
+}
+
+// A run reaches from one break to the next.
+pub spec fn is_run(peaks: [Peak], from: Int, to: Int, max_jump: F64) -> Bool {
+  0 <= from < to <= peaks.size
+    and breaks_at(peaks, from, max_jump)
+    and breaks_at(peaks, to, max_jump)
+    and every at in from + 1..to { not breaks_at(peaks, at, max_jump) }
+}
+
+// Each run of `min_peaks` or more is one of the parts, whole.
+pub spec fn holds_runs_of(parts: [Track], peaks: [Peak], max_jump: F64, min_peaks: Int) -> Bool {
+  every from: Int {
+    every to: Int {
+      if is_run(peaks, from, to, max_jump) and to - from >= min_peaks {
+        any part in parts { identical(part.peaks, peaks[from..to]) }
+      }
+    }
+  }
+}
+
 // A track whose clear peaks don't jump too far isn't cut.
 spec fn keeps_whole(parts: [Track], tracks: [Track], max_jump: F64) -> Bool {
   every track in tracks {

@@ -408,22 +408,19 @@ fn slow_following(
 
   var reported = tracks.map(track => track.peaks)
   if following.leave_out_blended {
-    reported = reported.flat_map(peaks => slow_clear_parts(peaks, rules.max_jump, following))
+    reported = reported.flat_map(peaks => slow_clear_parts(peaks, rules.max_jump))
     reported.sort_by(peaks => (peaks[0].frame, peaks[0].bin))
   }
 
   reported.filter(peaks => peaks.size >= rules.min_peaks)
 }
 
-// Only a jump cuts the first part. The later ones have new courses, so a stray cuts them too.
-fn slow_clear_parts(peaks: [Peak], max_jump: F64, following: Following) -> List<List<Peak>> {
+fn slow_clear_parts(peaks: [Peak], max_jump: F64) -> List<List<Peak>> {
   var parts: List<List<Peak>> = [[peaks[0]]]
   for peak in peaks[1..].filter(peak => not peak.is_blended) {
     part = parts[parts.size - 1]
     jumps = not peak.frequency.is_near(part[part.size - 1].frequency, max_jump)
-    course = slow_course(part, following.memory).at(F64(peak.frame))
-    strays = parts.size > 1 and not peak.frequency.is_near(course, following.max_stray)
-    if jumps or strays { parts.push([peak]) } else { parts[parts.size - 1].push(peak) }
+    if jumps { parts.push([peak]) } else { parts[parts.size - 1].push(peak) }
   }
 
   parts
@@ -524,6 +521,36 @@ test "in noise, leaving blended peaks out keeps just the clear ones, and every s
   expect tracks.flat_map(track => track.peaks).sorted_by(peak => (peak.frame, peak.bin))
     == clear.sorted_by(peak => (peak.frame, peak.bin))
   for track in tracks { expect_allowed_steps(track, rules.max_jump, following) }
+}
+
+type Tenths = Int where 0 <= it <= 10
+
+// Noise seldom has a long track that's cut, and a fast one needs its course to keep hold of it.
+test "however fast a tone passes a hum, its clear peaks are split only where they jump too far" (
+  quickening: Tenths,
+  hum: Tenths,
+  max_stray: Few,
+  max_jump: Tenths,
+  min_peaks: Few,
+) {
+  // Bins are 1 Hz apart, and the tone gains from 0.3 to 0.65 Hz a frame as it passes the hum.
+  signal = List.filled_by(2304, n => {
+    time = F64(n) / 128.0
+    cycles = 5.0 * time + (0.04 + 0.002 * F64(quickening)) * time.powi(3)
+    (tau * cycles).sin() + 0.4 * (tau * F64(20 + 2 * hum) * time).sin()
+  })
+
+  spectrogram = Plan(128.0, 128, 16).analyze(signal)
+  following = Following { max_stray: 0.2 + 0.2 * F64(max_stray), memory: 4 }
+  rules = TrackRules { min_amplitude: 0.2, max_jump: 2.0 + F64(max_jump), following }
+  expected = spectrogram.tracks(rules)
+    .flat_map(track => slow_clear_parts(track.peaks, rules.max_jump))
+    .filter(peaks => peaks.size >= min_peaks)
+    .sorted_by(peaks => (peaks[0].frame, peaks[0].bin))
+
+  without = Following { ..following, leave_out_blended: true }
+  tracks = spectrogram.tracks(TrackRules { ..rules, min_peaks, following: without })
+  expect tracks.map(track => track.peaks) == expected
 }
 
 fn expect_allowed_steps(track: Track, max_jump: F64, following: Following) {

@@ -122,6 +122,13 @@ pub fn Spectrogram.tracks(self, rules: TrackRules) -> List<Track> fails RulesErr
       }
   }
 
+  // A track is cut only where it would jump too far, and no part that's long enough is lost.
+  claim if succeeds and rules.following is some(following) and following.leave_out_blended {
+    every track in @followed_tracks(rules, following) {
+      holds_runs_of(result, clear_peaks(track.peaks), rules.max_jump, rules.min_peaks)
+    }
+  }
+
   claim if succeeds {
     is_permutation(result, @all_tracks(rules).filter(track => track.peaks.size >= rules.min_peaks))
   }
