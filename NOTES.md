@@ -1,7 +1,7 @@
 # Notes
 
 ## Open questions
-- When I leave blended peaks out, may a track jump farther than `max_jump` over the hole that they leave? The ticket has a track live through its crossing, but doesn't lift rule 5, and a tone can move that far in small blended steps. For now the rule wins, and the track is cut in two at that hole. A tone that rises at 100 Hz/s through a hum, in the README's example, needs a `max_jump` of 127 Hz to stay whole.
+None.
 
 ## Rules that must always hold
 1. A window and hop that would lose any sample of my signal are refused.
@@ -14,10 +14,11 @@
 8. A mute or a mask makes up no peak. It can only uncover a tone that an offset hid, below bin 5.
 9. No mute or mask moves a peak that I had, or makes it stronger. It keeps its exact frequency, and its amplitude is multiplied by its own cell's gains, within rounding. An uncovered tone had no peak, so it's measured from the edited bins each time.
 10. Under a custom window that can't be calibrated I get a refusal, never peaks or tracks, and I still get my signal back. No named window is refused at any size.
-11. When I follow, no peak lies farther from its track's course than I allow.
+11. When I follow, no peak lies farther from its track's course than I allow. That's the course of the whole track as it was followed, which a cut doesn't restart.
 12. A blended peak never steers a course or counts as the strongest. Unless I follow, no peak is blended.
 13. When I leave blended peaks out, no track holds one.
 14. Leaving them out loses no clear peak, unless its track is too short.
+15. Leaving them out cuts a track only where it would jump farther than I allow.
 
 ## Other rules
 - A sample that's NaN, or beyond 1e250 either way, is refused by its index, so that no sum overflows.
@@ -40,7 +41,7 @@
 - When I follow, settled tracks choose ahead of the rest, and the line above applies within each kind. The least stray is linked first. A tie goes to the lower peak, and then the lower course.
 - A blended peak counts as hearing its track, and the next jump is measured from it.
 - Leaving blended peaks out doesn't change how peaks are linked, or which are blended. Their frames don't count toward `max_gap`, and `min_peaks`, the first and last peaks and the lifetime go by the peaks that are left.
-- If two clear peaks in a row are then more than `max_jump` apart, the track is cut between them. The later part is a track of its own, with a course from its own peaks, so it's cut again where a peak strays from that. Each part must have `min_peaks`, and is ordered by its own start.
+- The parts of a track that's cut are each ordered by their own start.
 - Crossings are judged before a frame's peaks are linked, among all settled tracks that haven't ended, even those later dropped as too short. Each limit includes its own value. Parallel courses never meet, unless they're the same line.
 - A muted frame is missed like any other: it's excused if the track is crossing, and otherwise counts toward `max_gap`.
 - Tracks come in the order that they start, and from low to high if they start together. A track of one peak has a lifetime of 0.

@@ -110,7 +110,7 @@ Blended peaks spoil a plot: in the example, the tone of 1 swings from 0.72 to 1.
 ```
 - A track still takes blended peaks as it goes, so they keep it alive, and neither go to another track nor start one. Their frames don't count toward `max_gap`, and nothing is filled in for them.
 - `min_peaks`, `first()`, `last()` and `lifetime()` go by the clear peaks. So a recording that stops during a crossing has tracks that end before it.
-- **`max_jump` still limits every step that you get,** so it has to cover all that a tone moves during a whole crossing. For a tone that crosses a hum, that's a little over twice the width in hertz: the example needs 127. Crossings that overlap need more. With too little, the track is cut in two there. The later part is a track of its own: it needs `min_peaks`, and is cut again where a peak strays from its own course.
+- **`max_jump` still limits every step that you get,** so it has to cover all that a tone moves during a whole crossing. For a tone that crosses a hum, that's a little over twice the width in hertz: the example needs 127. Crossings that overlap need more. With too little, the track is cut in two there, and nowhere else. Each part is a track of its own, and needs `min_peaks`. A cut doesn't restart the course: strays are measured from that of the whole track, as it was followed.
 - It takes about as long as following without it.
 
 ## Choosing a size and a hop
@@ -174,11 +174,11 @@ These are proved for every input, for calls that return. The laws that span call
 - **No mute or mask moves a peak or makes it stronger,** and if the peak's own cell is unchanged, then so is the peak. This doesn't cover the extra peak below bin 5, or a negative `min_amplitude`. That the amplitude follows its cell's gains is only tested.
 - **Tracks** hold only peaks that `peaks` returns, unaltered but for `is_blended`, and none twice. They come in the order that they start. Unless you leave blended peaks out, each peak of a frame centered on the signal joins a track, and a track is dropped only if it has fewer than `min_peaks`.
 - **Each step of a track** goes to a later frame and no earlier time, and jumps at most `max_jump`. It skips at most `max_gap` frames, plus `max_crossing` if you follow. If you leave blended peaks out, it can skip any number.
-- **When you follow,** each peak after a track's first is within `max_stray` of a course that's worked out from the clear peaks before it, and from no blended one. That this course is their least-squares line is only tested.
-- **When you leave blended peaks out,** no track holds one. A track keeps all its clear peaks if it has `min_peaks` of them, and each is within `max_jump` of the clear one before. At a `min_peaks` of 1, no clear peak is lost. With a larger one, **a long track that's cut can lose some or all of its clear peaks,** since each piece needs `min_peaks`, and a piece can be a single peak.
+- **When you follow,** each peak after a track's first is within `max_stray` of a course that's worked out from the clear peaks before it, and from no blended one. If the track is cut, that's still the whole track's course. That this course is their least-squares line is only tested.
+- **When you leave blended peaks out,** no track holds one. A followed track is cut exactly where two clear peaks in a row are more than `max_jump` apart, and every part that has `min_peaks` comes back whole. So a clear peak is only lost if its part is too short, and none is at a `min_peaks` of 1.
 - **A track's strongest peak** is one of its clear peaks, and no clear one is stronger. Unless you follow, no peak is blended.
 
-No proof says that a track follows one tone, or that a clear peak measures just one. Only tests check which peaks are linked or blended, and that leaving blended peaks out changes neither. The same goes for which missed frames are excused, where a track is cut, and which frames beyond the signal's ends are tracked.
+No proof says that a track follows one tone, or that a clear peak measures just one. Only tests check which peaks are linked or blended, and that leaving blended peaks out changes neither. The same goes for which missed frames are excused, and which frames beyond the signal's ends are tracked.
 
 These are also only tested:
 - The coefficients match the Fourier transform's definition, whatever the FFT's working memory held before.

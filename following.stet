@@ -248,37 +248,39 @@ fn Spectrogram.clear_tracks(self, rules: TrackRules, following: Following) -> Li
   proved require @plan.measures_tones and rules.max_gap >= 0
   proved require identical(rules.following, some(following)) and following.is_valid()
 
-  claim every track in result {
-    track.is_clear_part(rules, following) and @has_peaks_of(track, rules)
-  }
-
+  spec followed = @followed_tracks(rules, following)
+  claim every part in result { part.is_clear_part(rules) and @has_peaks_of(part, rules) }
   claim every frame: Int {
     every bin: Int { times_used(result, frame, bin) <= 1 }
   }
 
-  claim holds_clear_peaks_of(result, @followed_tracks(rules, following))
-  claim keeps_whole(result, @followed_tracks(rules, following), rules.max_jump)
-
-  without_blended(@followed_tracks(rules, following), rules, following)
-}
-
-fn without_blended(
-  take tracks: List<Track>,
-  rules: TrackRules,
-  following: Following,
-) -> List<Track> {
-  proved require following.is_valid()
-  proved require every track in tracks { track.is_followed(rules, following) }
-
-  claim every part in result { part.is_clear_part(rules, following) }
-  claim holds_clear_peaks_of(result, old tracks)
+  claim holds_clear_peaks_of(result, followed)
   claim every part in result {
-    every peak in part.peaks {
-      any track in old tracks { is_among(peak, track.peaks) }
+    any track in followed {
+      track.keeps_course(following) and part.is_cut_from(track, rules)
     }
   }
 
-  claim keeps_whole(result, old tracks, rules.max_jump)
+  claim every track in followed {
+    holds_runs_of(result, clear_peaks(track.peaks), rules.max_jump, 1)
+  }
+
+  without_blended(@followed_tracks(rules, following), rules)
+}
+
+fn without_blended(take tracks: List<Track>, rules: TrackRules) -> List<Track> {
+  proved require every track in tracks { steps_within(track.peaks, rules.max_jump) }
+
+  claim every part in result { part.is_clear_part(rules) }
+  claim holds_clear_peaks_of(result, old tracks)
+  claim every part in result {
+    any track in old tracks { part.is_cut_from(track, rules) }
+  }
+
+  claim every track in old tracks {
+    holds_runs_of(result, clear_peaks(track.peaks), rules.max_jump, 1)
+  }
+
   claim every frame: Int {
     every bin: Int {
       times_used(result, frame, bin) <= times_used(old tracks, frame, bin)
@@ -287,91 +289,82 @@ fn without_blended(
 
   var clear = List<Track>()
   for at, track in take tracks {
-    invariant every part in clear { part.is_clear_part(rules, following) }
+    invariant every part in clear { part.is_clear_part(rules) }
     invariant holds_clear_peaks_of(clear, (old tracks)[..at])
-    invariant keeps_whole(clear, (old tracks)[..at], rules.max_jump)
+    invariant every part in clear {
+      any whole in old tracks { part.is_cut_from(whole, rules) }
+    }
+
+    invariant every done in (old tracks)[..at] {
+      holds_runs_of(clear, clear_peaks(done.peaks), rules.max_jump, 1)
+    }
+
     invariant every frame: Int {
       every bin: Int {
         times_used(clear, frame, bin) <= times_used((old tracks)[..at], frame, bin)
       }
     }
 
-    spec next = clear.size
-    spec kept = clear_peaks(track.peaks)
     if track.peaks.any(peak => peak.is_blended) {
-      clear.append(track.clear_parts(rules, following))
+      clear.append(track.clear_parts(rules))
     } else {
       proof filter_all(track.peaks, peak => not peak.is_blended)
+      prove is_run(clear_peaks(track.peaks), 0, track.peaks.size, rules.max_jump)
       clear.push(track)
     }
-
-    prove if steps_within(kept, rules.max_jump) { identical(clear[next].peaks, kept) }
   }
 
   clear
 }
 
 // A track's clear peaks, usually as one track. But blended peaks can bridge more than `max_jump`,
-// and there it's cut. The part after a cut has a course of its own, which it has to keep too.
-fn Track.clear_parts(self, rules: TrackRules, following: Following) -> List<Track> {
-  proved require following.is_valid() and @is_followed(rules, following)
+// and there it's cut.
+fn Track.clear_parts(self, rules: TrackRules) -> List<Track> {
+  proved require steps_within(@peaks, rules.max_jump)
 
-  claim every part in result { part.is_clear_part(rules, following) }
-  claim every part in result {
-    every peak in part.peaks { is_among(peak, @peaks) }
-  }
-
+  claim every part in result { part.is_clear_part(rules) and part.is_cut_from(self, rules) }
+  claim holds_runs_of(result, clear_peaks(@peaks), rules.max_jump, 1)
   claim every frame: Int {
     every bin: Int {
       times_used(result, frame, bin) == clear_count_at(@peaks, frame, bin)
     }
   }
 
-  claim if steps_within(clear_peaks(@peaks), rules.max_jump) {
-    result.size == 1 and identical(result[0].peaks, clear_peaks(@peaks))
-  }
-
-  limits = Limits { max_stray: following.max_stray, max_jump: rules.max_jump }
-  var parts = List<Track>(), latest = Follower(@first(), following.memory)
-  for at in 1..@peaks.size {
-    invariant every part in parts { part.is_clear_part(rules, following) }
-    invariant latest.track.is_clear_part(rules, following)
-    invariant latest.course.memory == following.memory
-    invariant latest.track.last().frame <= @peaks[at - 1].frame
-    invariant every part in parts {
-      every peak in part.peaks { is_among(peak, @peaks) }
-    }
-
-    invariant every peak in latest.track.peaks { is_among(peak, @peaks) }
-    invariant every frame: Int {
-      every bin: Int {
-        times_used(parts, frame, bin) + count_at(latest.track.peaks, frame, bin)
-          == clear_count_at(@peaks[..at], frame, bin)
+  clear = @peaks.filter(peak => not peak.is_blended)
+  proof clear_peaks_are_kept_in_order(@peaks, rules.max_jump)
+  prove identical(clear, clear_peaks(@peaks))
+  var parts = List<Track>(), from = 0
+  for at in 1..clear.size {
+    invariant 0 <= from < at and breaks_at(clear, from, rules.max_jump)
+    invariant every inner in from + 1..at { not breaks_at(clear, inner, rules.max_jump) }
+    invariant every part in parts { part.is_clear_part(rules) and part.is_cut_from(self, rules) }
+    invariant every start: Int {
+      every end: Int {
+        if is_run(clear, start, end, rules.max_jump) and start < from {
+          any part in parts { identical(part.peaks, clear[start..end]) }
+        }
       }
     }
 
-    invariant if steps_within(clear_peaks(@peaks), rules.max_jump) {
-      parts.is_empty() and identical(latest.track.peaks, clear_peaks(@peaks[..at]))
+    invariant every frame: Int {
+      every bin: Int {
+        times_used(parts, frame, bin) == count_at(clear[..from], frame, bin)
+      }
     }
 
-    peak = @peaks[at]
-    if peak.is_blended { continue }
+    if (clear[at].frequency - clear[at - 1].frequency).abs() <= rules.max_jump { continue }
 
-    spec before = latest
-    proof clear_step_is_allowed(self, at, rules.max_jump, following)
-    proof bids_on_course(latest, peak, following)
-    if latest.bidder(peak.frame).may_take(peak.frequency, limits) {
-      latest.add(peak, is_blended: false)
-      proof part_stays_clear(before.track, latest.track, peak, rules, following)
-    } else {
-      // The first part has the whole track's course, so the first cut is always at a jump.
-      prove not steps_within(clear_peaks(@peaks), rules.max_jump)
-      parts.push(latest.track)
-      latest = Follower(peak, following.memory)
-    }
+    prove is_run(clear, from, at, rules.max_jump)
+    parts.push(Track { peaks: clear[from..at] })
+    from = at
   }
 
-  parts.push(latest.track)
+  prove is_run(clear, from, clear.size, rules.max_jump)
+  parts.push(Track { peaks: clear[from..] })
+  prove every frame: Int {
+    every bin: Int { times_used(parts, frame, bin) == count_at(clear, frame, bin) }
+  }
+
   parts
 }
 
@@ -434,18 +427,18 @@ pub spec fn holds_runs_of(parts: [Track], peaks: [Peak], max_jump: F64, min_peak
   }
 }
 
-// A track whose clear peaks don't jump too far isn't cut.
-spec fn keeps_whole(parts: [Track], tracks: [Track], max_jump: F64) -> Bool {
-  every track in tracks {
-    clear = clear_peaks(track.peaks)
-    if steps_within(clear, max_jump) {
-      any part in parts { identical(part.peaks, clear) }
+// This track is one run of the other's clear peaks.
+pub spec fn Track.is_cut_from(self, whole: Track, rules: TrackRules) -> Bool {
+  clear = clear_peaks(whole.peaks)
+  any from: Int {
+    any to: Int {
+      is_run(clear, from, to, rules.max_jump) and identical(@peaks, clear[from..to])
     }
   }
 }
 
-spec fn Track.is_clear_part(self, rules: TrackRules, following: Following) -> Bool {
-  @is_clear() and steps_within(@peaks, rules.max_jump) and @keeps_course(following)
+spec fn Track.is_clear_part(self, rules: TrackRules) -> Bool {
+  @is_clear() and steps_within(@peaks, rules.max_jump)
 }
 
 spec fn Track.is_followed(self, rules: TrackRules, following: Following) -> Bool {
@@ -494,44 +487,19 @@ proof fn allowed_step_is_sound(
   prove after.track.keeps_course(following)
 }
 
-proof fn bids_on_course(follower: Follower, peak: Peak, following: Following) {
-  require follower.course.memory == following.memory
+proof fn clear_peaks_are_kept_in_order(peaks: [Peak], max_jump: F64) {
+  require steps_within(peaks, max_jump)
 
-  claim is_on_course(peak, follower.track.peaks, following)
-    == ((peak.frequency - follower.course.line.at(F64(peak.frame))).abs() <= following.max_stray)
-}
-
-proof fn part_stays_clear(
-  before: Track,
-  after: Track,
-  peak: Peak,
-  rules: TrackRules,
-  following: Following,
-) {
-  require before.is_clear_part(rules, following) and identical(after.peaks, before.peaks + [peak])
-  require not peak.is_blended and before.last().frame < peak.frame
-  require (peak.frequency - before.last().frequency).abs() <= rules.max_jump
-  require is_on_course(peak, before.peaks, following)
-
-  claim after.is_clear_part(rules, following)
-
-  prove every at in 0..=before.peaks.size { identical(after.peaks[..at], before.peaks[..at]) }
-  prove after.keeps_course(following)
-}
-
-// Without the blended peaks before it, a peak is still on course, and follows the last clear one.
-proof fn clear_step_is_allowed(track: Track, at: Int, max_jump: F64, following: Following) {
-  require 1 <= at < track.peaks.size, not track.peaks[at].is_blended, track.keeps_course(following)
-
-  spec before = clear_peaks(track.peaks[..at])
-  claim is_on_course(track.peaks[at], before, following)
-  claim before.size >= 1
-  claim if steps_within(clear_peaks(track.peaks), max_jump) {
-    (track.peaks[at].frequency - before[before.size - 1].frequency).abs() <= max_jump
+  spec clear = clear_peaks(peaks)
+  claim every at in 1..clear.size { clear[at - 1].frame < clear[at].frame }
+  claim if clear.size > 0 { clear[clear.size - 1].frame <= peaks[peaks.size - 1].frame }
+  claim every frame: Int {
+    every bin: Int {
+      count_at(clear, frame, bin) == clear_count_at(peaks, frame, bin)
+    }
   }
 
-  prove identical(clear_points(before), clear_points(track.peaks[..at]))
-
-  filter_join(track.peaks[..at], track.peaks[at..], peak => not peak.is_blended)
-  prove identical(clear_peaks(track.peaks)[before.size], track.peaks[at])
+  if peaks.size > 0 {
+    clear_peaks_are_kept_in_order(peaks[..peaks.size - 1], max_jump)
+  }
 }

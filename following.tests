@@ -313,8 +313,8 @@ test "crossings that overlap leave one hole, which max_jump has to cover" {
   expect sizes_of(spectrogram.tracks(TrackRules { ..clear_only, min_peaks: 100 })) == [172, 171]
 }
 
-test "the part after a cut is cut again where it strays from its own course" {
-  // The first three peaks set a course that rises by 30 Hz a frame, but a new one starts level.
+test "the part after a cut stays whole, though it would stray from a course of its own" {
+  // The first three peaks set a course that rises by 30 Hz a frame, but a new one would be level.
   frequencies = [100.0, 115.0, 145.0, 175.0, 205.0, 235.0]
   track = Track {
     peaks: List.filled_by(6, frame => {
@@ -323,11 +323,8 @@ test "the part after a cut is cut again where it strays from its own course" {
     }),
   }
 
-  following = Following { ..settings, memory: 2 }
-  expect sizes_of(track.clear_parts(followed(following), following)) == [5]
-  expect sizes_of(
-    track.clear_parts(TrackRules { ..followed(following), max_jump: 50.0 }, following)
-  ) == [3, 1, 1]
+  expect sizes_of(track.clear_parts(clear_only)) == [5]
+  expect sizes_of(track.clear_parts(TrackRules { ..clear_only, max_jump: 50.0 })) == [3, 2]
 }
 
 // A track in the slow model, with the frames that it has missed since its last peak.
@@ -514,13 +511,17 @@ test "in noise, leaving blended peaks out keeps just the clear ones, and every s
 ) {
   spectrogram = noise_with_a_mute(length, seed, muted_frames)
   rules = TrackRules { ..choices.rules(), min_peaks: 1 }
-  clear =
-    spectrogram.tracks(rules).flat_map(track => track.peaks.filter(peak => not peak.is_blended))
+  wholes = spectrogram.tracks(rules)
+  clear = wholes.flat_map(track => track.peaks.filter(peak => not peak.is_blended))
   following = Following { ..choices.following(), leave_out_blended: true }
   tracks = spectrogram.tracks(TrackRules { ..rules, following })
   expect tracks.flat_map(track => track.peaks).sorted_by(peak => (peak.frame, peak.bin))
     == clear.sorted_by(peak => (peak.frame, peak.bin))
-  for track in tracks { expect_allowed_steps(track, rules.max_jump, following) }
+  for track in tracks {
+    whole = wholes.first_where(other => other.peaks.has(track.first())) else panic("it's clear")
+    earlier = whole.peaks.filter(peak => peak.frame < track.first().frame)
+    expect_allowed_steps(track, rules.max_jump, following, earlier)
+  }
 }
 
 type Tenths = Int where 0 <= it <= 10
@@ -553,10 +554,11 @@ test "however fast a tone passes a hum, its clear peaks are split only where the
   expect tracks.map(track => track.peaks) == expected
 }
 
-fn expect_allowed_steps(track: Track, max_jump: F64, following: Following) {
+// A track that was cut keeps the course of the earlier peaks that it was followed through.
+fn expect_allowed_steps(track: Track, max_jump: F64, following: Following, earlier: [Peak] = []) {
   for at in 1..track.peaks.size {
     peak = track.peaks[at]
-    course = slow_course(track.peaks[..at], following.memory).at(F64(peak.frame))
+    course = slow_course(earlier + track.peaks[..at], following.memory).at(F64(peak.frame))
     expect peak.frequency.is_near(course, following.max_stray + 1e-9)
     expect peak.frequency.is_near(track.peaks[at - 1].frequency, max_jump)
   }

@@ -92,9 +92,15 @@ pub fn Spectrogram.tracks(self, rules: TrackRules) -> List<Track> fails RulesErr
     every track in result { track.never_runs_backward() }
   }
 
+  // A cut doesn't restart the course, which is that of the whole track as it was followed.
   claim if succeeds {
     every track in result {
       match rules.following {
+        some(following) if following.leave_out_blended => any whole in @followed_tracks(
+          rules, following,
+        ) {
+          whole.keeps_course(following) and track.is_cut_from(whole, rules)
+        }
         some(following) => track.keeps_course(following)
         none => track.is_clear()
       }
@@ -112,14 +118,9 @@ pub fn Spectrogram.tracks(self, rules: TrackRules) -> List<Track> fails RulesErr
   }
 
   claim if succeeds and rules.following is some(following) and following.leave_out_blended {
-    followed = @followed_tracks(rules, following)
-    (if rules.min_peaks <= 1 { holds_clear_peaks_of(result, followed) })
-      and every track in followed {
-        clear = clear_peaks(track.peaks)
-        if clear.size >= rules.min_peaks and steps_within(clear, rules.max_jump) {
-          any whole in result { identical(whole.peaks, clear) }
-        }
-      }
+    if rules.min_peaks <= 1 {
+      holds_clear_peaks_of(result, @followed_tracks(rules, following))
+    }
   }
 
   // A track is cut only where it would jump too far, and no part that's long enough is lost.

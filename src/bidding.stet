@@ -9,7 +9,7 @@ pub data Bidder { course: F64, last: F64, is_settled: Bool = false, is_paused: B
 
 pub data Limits { max_stray: F64, max_jump: F64 }
 
-pub fn Bidder.may_take(self, peak: F64, limits: Limits) -> Bool {
+fn Bidder.may_take(self, peak: F64, limits: Limits) -> Bool {
   (peak - @course).abs() <= limits.max_stray and (peak - @last).abs() <= limits.max_jump
 }
 
