@@ -239,6 +239,51 @@ test "muting an offset uncovers a tone right beside it" {
   expect spectrogram.peaks(9, 0.05).map(peak => peak.bin) == [2]
 }
 
+test "muting the lowest bins doesn't turn a knock into a track" {
+  var spectrogram =
+    analyze_sensor(List.filled_by(8000, n => if 4000 <= n < 4100 { 1.0 } else { 0.0 }))
+  rules = TrackRules { ..sensor_rules, min_amplitude: 0.2 }
+  expect spectrogram.tracks(rules).size == 0
+  spectrogram.mute(Region { high: 20.0 })
+  expect spectrogram.tracks(rules).size == 0
+}
+
+fn four_seconds_of(frequency: F64, offset: F64 = 0.0) -> List<F64> {
+  List.filled_by(32_000, n => offset + (tau * frequency * F64(n) / 8000.0).sin())
+}
+
+test "a mask that turns a low tone down doesn't report it twice" {
+  window = each(Window.hann, Window.hamming)
+  var spectrogram = analyze_sensor(four_seconds_of(23.4), window)
+  expect spectrogram.tracks(sensor_rules).map(track => track.peaks.size) == [250]
+  spectrogram.apply_mask(cell => if cell.frequency < 20.0 { 0.2 } else { 1.0 })
+  expect spectrogram.tracks(sensor_rules).map(track => track.peaks.size) == [250]
+  if window is :hann {
+    [peak] = spectrogram.peaks(28, 0.05) else panic("one tone has one peak")
+    expect peak.time == 0.432
+    expect peak.frequency.is_near(23.3, 0.5) and peak.amplitude.is_near(0.2, 0.002)
+  }
+}
+
+test "muting an offset gives no track for the tone that it hid" {
+  var spectrogram = analyze_sensor(four_seconds_of(25.0, offset: 9.81))
+  expect spectrogram.tracks(sensor_rules).size == 0
+  spectrogram.mute(Region { high: 20.0 })
+  expect spectrogram.tracks(sensor_rules).size == 0
+}
+
+test "a larger size finds a tone beside an offset, and so does subtracting the offset" {
+  signal = four_seconds_of(25.0, offset: 9.81)
+  tracks = Plan(8000.0, 2048, 512).analyze(signal).tracks(sensor_rules)
+  expect tracks.map(track => track.peaks.size) == [63]
+  expect tracks[0].strongest().frequency.is_near(25.0, 0.5)
+  expect tracks[0].strongest().amplitude.is_near(1.0, 0.01)
+
+  centered = analyze_sensor(signal.map(sample => sample - 9.81)).tracks(sensor_rules)
+  expect centered.map(track => track.peaks.size) == [250]
+  expect centered[0].peaks[125].frequency.is_near(25.0, 0.5)
+}
+
 test "muting a loud tone leaves no tracks at the band's edges" {
   var spectrogram = analyze_sensor(sensor(0.0, [445.0], 10.0))
   spectrogram.mute(Region { low: 413.0, high: 477.0 })
