@@ -24,6 +24,16 @@ pub proof fn edits_keep_peaks(original: Spectrogram, edited: Spectrogram, frame:
   }
 }
 
+// No edit adds a peak: each one that's found after edits was found without them.
+pub proof fn edits_add_no_peak(original: Spectrogram, edited: Spectrogram, frame: Int, least: F64) {
+  require original.is_unedited(), edited.has_shape_of(original)
+  require 0 <= frame < original.frames.size, not least.is_nan(), original.plan.measures_tones
+
+  claim every after in edited.find_peaks(frame, least) {
+    any before in original.find_peaks(frame, least) { before.bin == after.bin }
+  }
+}
+
 // The bin stood above its neighbors before any edit.
 pub spec fn Spectrogram.was_top(self, frame: Int, bin: Int) -> Bool {
   0 <= frame < @frames.size and @baselines[frame].is_top.get(bin) == true

@@ -262,7 +262,7 @@ test "a tone in a bin that an offset would fill is still a peak" {
 }
 
 // The peaks after the changes are those from before them, less any whose own cell was muted.
-fn expect_only_muted_peaks_go(signal: [F64], size: Size, changes: [Change?], from_bin: Int) {
+fn expect_only_muted_peaks_go(signal: [F64], size: Size, changes: [Change?]) {
   for window in named_windows + [tukey(size, 0.5)] {
     original = Plan(F64(size), size, size / 4, window).analyze(signal)
     var edited = copy original
@@ -271,14 +271,14 @@ fn expect_only_muted_peaks_go(signal: [F64], size: Size, changes: [Change?], fro
     }
 
     for frame, bins in edited.frames {
-      before = original.peaks(frame, 0.0).map(peak => peak.bin).filter(bin => bin >= from_bin)
-      after = edited.peaks(frame, 0.0).map(peak => peak.bin).filter(bin => bin >= from_bin)
+      before = original.peaks(frame, 0.0).map(peak => peak.bin)
+      after = edited.peaks(frame, 0.0).map(peak => peak.bin)
       expect after == before.filter(bin => bins[bin] != Complex {})
     }
   }
 }
 
-test "from bin 5 up, edits add no peak, and remove only those that they mute" (
+test "edits add no peak in any bin, and remove only those that they mute" (
   size: FrameSize,
   length: Length,
   sound: Sound,
@@ -286,13 +286,13 @@ test "from bin 5 up, edits add no peak, and remove only those that they mute" (
   changes: [Change?; 3],
 ) {
   signal = sound.samples(length, size).map(sample => sample + F64(offset) / 100.0)
-  expect_only_muted_peaks_go(signal, size, changes, from_bin: 5)
+  expect_only_muted_peaks_go(signal, size, changes)
 }
 
-// In hundredths of a bin. These all lie below any tone that muting an offset could uncover.
-type Rumble = Int where 0 <= it <= 140
+// In hundredths of a bin. These reach past all that an offset can hide.
+type Rumble = Int where 0 <= it <= 500
 
-test "nor do they add a peak in any bin above an offset or a rumble" (
+test "nor do they add a peak beside an offset or a rumble" (
   size: FrameSize,
   length: Length,
   rumble: Rumble,
@@ -301,7 +301,7 @@ test "nor do they add a peak in any bin above an offset or a rumble" (
 ) {
   signal = tone(length, F64(size), F64(rumble) / 100.0)
   raised = signal.map(sample => sample + F64(offset else 0) / 100.0)
-  expect_only_muted_peaks_go(raised, size, changes, from_bin: 0)
+  expect_only_muted_peaks_go(raised, size, changes)
 }
 
 test "under each cosine window, muting an offset uncovers a tone in the next bin" {
@@ -333,7 +333,7 @@ test "rebuilding and analyzing again uncovers a weak tone beside a muted one" {
 
 test "a tone that's muted along with an offset isn't uncovered in the next bin" {
   signal = tone(100, 32.0, each(1.0, 1.2, 1.4)).map(sample => sample + 100.0)
-  expect_only_muted_peaks_go(signal, 32, [Change.mute_band(0, 1)], from_bin: 0)
+  expect_only_muted_peaks_go(signal, 32, [Change.mute_band(0, 1)])
 }
 
 // A mute from a sample on, a gate on hundredths of amplitude, or a seed for each cell's own gain.
@@ -398,6 +398,28 @@ test "after any edits, a peak has its old frequency, and its old amplitude times
           expect peak.frequency == before.frequency
           expect peak.amplitude <= before.amplitude
           expect peak.amplitude.is_near(before.amplitude * gain, 1e-14 * peak.amplitude)
+        }
+      }
+    }
+  }
+}
+
+test "each edit in turn leaves only peaks that were there just before it, and none stronger" (
+  size: FrameSize,
+  length: Length,
+  sound: Sound,
+  offset: Hundredths?,
+  edits: [Edit; 3],
+) {
+  signal = sound.samples(length, size).map(sample => sample + F64(offset else 0) / 100.0)
+  for window in named_windows + [tukey(size, 0.5)] {
+    var spectrogram = Plan(F64(size), size, size / 4, window).analyze(signal)
+    for made in edits {
+      before = List.filled_by(spectrogram.frames.size, frame => spectrogram.peaks(frame, 0.0))
+      _ = made.apply(edit spectrogram)
+      for frame, earlier in before {
+        for peak in spectrogram.peaks(frame, 0.0) {
+          expect earlier.any(other => other.bin == peak.bin and other.amplitude >= peak.amplitude)
         }
       }
     }

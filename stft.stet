@@ -229,12 +229,13 @@ pub spec fn Spectrogram.is_analysis_of(self, signal: [F64], plan: Plan) -> Bool 
   identical(@plan, plan)
     and @signal_length == signal.size
     and every frame, bins in @frames { plan.fft.transforms(plan.input_of(signal, frame), bins) }
-    and every frame, bins in @frames { @baselines[frame].marks_tops_of(bins) }
     and @is_unedited()
 }
 
 pub spec fn Spectrogram.is_unedited(self) -> Bool {
-  every frame, bins in @frames { identical(@unedited_bins(frame), bins) }
+  every frame, bins in @frames {
+    identical(@unedited_bins(frame), bins) and @baselines[frame].marks_tops_of(bins)
+  }
 }
 
 pub fn Plan.bin_count(self) -> Size { @framing.size / 2 + 1 }
