@@ -11,8 +11,8 @@ None.
 5. No track jumps farther than I allow, and none runs backward in time.
 6. A steady tone is reported at its own frequency and strength, even if it falls between two bins. That holds within the README's errors, in frames that the tone fills, two bins or more from 0 Hz and from half the sample rate, and clear of other tones and of an offset's or a drift's leakage. Under an unusual custom window, it's only as good as that window. After an edit, rule 9 gives its strength.
 7. A constant offset has no track of its own, and leaves my peaks from five bins above 0 Hz as they were, within rounding. That holds in every frame, at any length and after a mute, under every named window but the sine.
-8. A mute or a mask makes up no peak. It can only uncover a tone that an offset hid, below bin 5.
-9. No mute or mask moves a peak that I had, or makes it stronger. It keeps its exact frequency, and its amplitude is multiplied by its own cell's gains, within rounding. An uncovered tone had no peak, so it's measured from the edited bins each time.
+8. A mute or a mask never adds a peak, in any bin, under any window.
+9. No mute or mask moves a peak that I had, or makes it stronger. It keeps its exact frequency, and its amplitude is multiplied by its own cell's gains, within rounding.
 10. Under a custom window that can't be calibrated I get a refusal, never peaks or tracks, and I still get my signal back. No named window is refused at any size.
 11. When I follow, no peak lies farther from its track's course than I allow. That's the course of the whole track as it was followed, which a cut doesn't restart.
 12. A blended peak never steers a course or counts as the strongest. Unless I follow, no peak is blended.
@@ -32,7 +32,6 @@ None.
 - The first and last bins are never peaks. Other peaks within two bins of either end are reported, though a tone there merges with its mirror image.
 - A peak needn't stand well above its neighbors.
 - A drift isn't taken out, nor is an offset under the sine window or a custom one. Both can give false tracks, and so can a slow swing that cancels an offset, below bin 5.
-- Muting a loud tone doesn't uncover a weak one that had no peak beside it.
 - A time is the frame's center, even if that's outside the signal or the window is lopsided.
 - In finding peaks, two bins count as equal if they differ by no more than one part in ten million, or 1e-14 of the frame's unedited bin 0. So a lone click away from the signal's ends has no peaks, and nor has the rounding of an offset.
 - Unless I follow, a track takes the nearest frequency, with no regard to its slope, so two that cross may swap, or one may end and start again.

@@ -146,17 +146,17 @@ A custom window can be calibrated if it gives a tone one clear peak: the nearest
 The rule doesn't make a window a good one. It tries 49 places of a tone against the three bins, and two against all the others: on a bin, and halfway between two. A window that passes can still have high side lobes, which give false peaks about as strong as the tone. The weights `0.6 - cos(10πn/size)` give two at 0.83 of it. And one that barely passes can be off by 0.3 of a bin, or more. So try a known tone under an unusual window.
 
 ## Peaks after a mute or a mask
-A peak keeps exactly the frequency that it had before any edit. Its amplitude is the one that it had, times every gain that its own cell has been given, within rounding. What you do to other cells doesn't change it, and muting a tone adds no track at the edge of the band. A peak goes when its own cell is muted, or its amplitude falls below `min_amplitude`.
+A peak keeps exactly the frequency that it had before any edit. Its amplitude is the one that it had, times every gain that its own cell has been given, within rounding. What you do to other cells doesn't change it. No mute or mask adds a peak, in any bin, under any window. A peak goes when its own cell is muted, or its amplitude falls below `min_amplitude`.
 
 - If an edit cuts through a tone's bins, the rebuilt signal can hold more or less of it than its peak says. To measure what an edit really left of a tone, rebuild and analyze again: `plan.analyze(spectrogram.rebuild())`.
 - A weak tone that had no peak beside a loud one doesn't get one when you mute the loud one. Rebuilding and analyzing again can uncover it, and so can a larger `size`.
-- Muting an offset does uncover a tone in the next bin, in frames that lie wholly on the signal. That's bin 2 under Hamming and Hann, 3 under Blackman and 4 under Blackman-Harris. Such a tone had no peak to keep, so it's measured from the edited bins. It can read most of a bin off, and each edit to its bin or a neighbor can move it or make it stronger.
+- Nor does muting an offset uncover a tone that it hid. To find one, subtract the offset before you analyze, or use a larger `size`, as below.
 
 ## Signals with an offset
 You needn't subtract a sensor's resting level. Under the rectangular, Hamming, Hann, Blackman and Blackman-Harris windows, a constant has no track of its own, and adding one leaves the peaks five or more bins above 0 Hz as they were, within rounding. That holds in every frame, for a signal of any length, and after a mute or a mask. Rounding grows with the offset, and shows first in faint peaks that barely rise above their neighbors.
 
 - **Frames at the ends.** A frame that hangs over an end has the coefficients of the signal continued at a constant level. That's a weighted mean of the `size` samples nearest that end, or of all of them if there are fewer. Sample `n` of those `m` has the weight `(x * (1 - x))^2`, where `x = (n + 0.5) / m`. Nothing is subtracted from any frame.
-- **Tones nearer to 0 Hz.** An offset fills bin 0 under the rectangular window, bins 0 and 1 under Hamming and Hann, 0 to 2 under Blackman, and 0 to 3 under Blackman-Harris. It can hide a tone in those bins or the next, or give it the wrong frequency and strength. Choose a `size` of at least `5 * sample_rate / frequency` for your lowest tone.
+- **Tones nearer to 0 Hz.** An offset fills bin 0 under the rectangular window, bins 0 and 1 under Hamming and Hann, 0 to 2 under Blackman, and 0 to 3 under Blackman-Harris. It can hide a tone in those bins or the next, or give it the wrong frequency and strength. Muting the offset doesn't help. Subtract it from the samples first, or choose a `size` of at least `5 * sample_rate / frequency` for your lowest tone. At 8,000 samples a second, a tone of 1 at 25 Hz on an offset of 9.81 has no track at a size of 512, and reads 25.0 Hz and 1.00 at 2,048.
 - **Rebuilding.** The offset comes back whole unless you edit those bins. Mute them all to remove it, since muting only some leaves part of it.
 - **An offset that drifts** is part of the signal, and isn't removed. From bin 5 up, a steady drift adds up to a tenth of its rise over one frame to a cell's amplitude. That's at the signal's ends, or throughout under the rectangular window. It can bend tones that weak, or give false tracks, so keep `min_amplitude` well above it. A sudden step reaches every bin of the frames around it.
 - **The sine window** spreads an offset over all bins: about 2% of it at bin 5, 0.5% at bin 10, and a quarter as much at each doubling. That can bend or hide weak tones and give false tracks. **A custom window** spreads it as its own transform does, and has no such promise either. With these, subtract the offset first.
@@ -170,8 +170,8 @@ These are proved for every input, for calls that return. The laws that span call
 - **Extents** cover the signal from its first sample to its last and from 0 Hz to half the sample rate, and reach no farther. Each holds its cell's own time and frequency. Neighbors meet with no gap, and inside the signal that's halfway between their centers, within rounding. This is proved for sample rates from 1e-30 to 1e30. That bins are `sample_rate / size` hertz apart, and the seconds that `time` gives a frame, are only tested.
 - **A mask** is accepted exactly if every gain is from 0 to 1. Then each cell is multiplied by its own gain, and otherwise nothing changes. This covers a mask whose gain depends only on its cell. The amplitude that it's shown, and where in the extent its time and frequency lie, are only tested.
 - **Refusals.** `peaks` fails exactly if the plan found its window unfit, which is never so for a named one. `tracks` fails exactly then, or for a `memory` under 2, or for any other negative or NaN setting but `min_peaks`. Which error you get, and which custom windows are found unfit, are only tested.
-- **A frame's peaks** are exactly its bins that stood above their neighbors before any edit, aren't muted and reach `min_amplitude`, and at most one more below bin 5. Each comes once, with its frame's time. The extra one is meant for a tone that an offset hid, but that isn't proved: muting the lowest bins can give one for a knock, or for noise. What counts as a tie, and the refined frequency and amplitude, are only tested.
-- **No mute or mask moves a peak or makes it stronger,** and if the peak's own cell is unchanged, then so is the peak. This doesn't cover the extra peak below bin 5, or a negative `min_amplitude`. That the amplitude follows its cell's gains is only tested.
+- **A frame's peaks** are exactly its bins that stood above their neighbors before any edit, aren't muted and reach `min_amplitude`. Each comes once, with its frame's time. What counts as a tie, and the refined frequency and amplitude, are only tested.
+- **No mute or mask adds a peak,** moves one or makes it stronger, and if the peak's own cell is unchanged, then so is the peak. This compares the peaks after any number of edits with those of the unedited transform, at a `min_amplitude` of 0 or more. That an edit doesn't bring back a peak that an earlier one removed, and that the amplitude follows its cell's gains, are only tested.
 - **Tracks** hold only peaks that `peaks` returns, unaltered but for `is_blended`, and none twice. They come in the order that they start. Unless you leave blended peaks out, each peak of a frame centered on the signal joins a track, and a track is dropped only if it has fewer than `min_peaks`.
 - **Each step of a track** goes to a later frame and no earlier time, and jumps at most `max_jump`. It skips at most `max_gap` frames, plus `max_crossing` if you follow. If you leave blended peaks out, it can skip any number.
 - **When you follow,** each peak after a track's first is within `max_stray` of a course that's worked out from the clear peaks before it, and from no blended one. If the track is cut, that's still the whole track's course. That this course is their least-squares line is only tested.

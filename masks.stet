@@ -29,7 +29,7 @@ BadGain is Shown {
 pub fn Spectrogram.mute(edit self, muted: Region) fails BadRegion {
   claim succeeds == (muted.start <= muted.end and muted.low <= muted.high)
   claim if fails { identical(self, old self) }
-  claim @has_shape_of(old self)
+  claim @has_shape_of(old self) and @keeps_zeros_of(old self)
   claim if succeeds {
     every frame, bins in @frames {
       every bin, value in bins { identical(value, (old self).after_muting(muted, frame, bin)) }
@@ -65,7 +65,7 @@ pub fn Spectrogram.apply_mask(edit self, gain_of: fn(Cell) -> F64) fails BadGain
   }
 
   claim if fails { identical(self, old self) }
-  claim @has_shape_of(old self)
+  claim @has_shape_of(old self) and @keeps_zeros_of(old self)
   claim if succeeds {
     every frame, bins in old @frames {
       every bin, value in bins {
@@ -98,6 +98,14 @@ pub fn Spectrogram.apply_mask(edit self, gain_of: fn(Cell) -> F64) fails BadGain
     }
 
     @replace_frame(frame, scaled(@frames[frame], row))
+  }
+
+  prove every frame, bins in old @frames {
+    every bin, value in bins {
+      if value == Complex {} { @frames[frame][bin] == Complex {} }
+    }
+  } by {
+    zero_stays_zero(value, gains[frame][bin])
   }
 }
 
@@ -187,4 +195,19 @@ pub spec fn Spectrogram.has_shape_of(self, other: Spectrogram) -> Bool {
     and every frame in 0..@frames.size {
       identical(@unedited_bins(frame), other.unedited_bins(frame))
     }
+}
+
+// No cell that was empty or muted has come back.
+pub spec fn Spectrogram.keeps_zeros_of(self, other: Spectrogram) -> Bool {
+  every frame, bins in other.frames {
+    every bin, value in bins {
+      if value == Complex {} { @has_cell(frame, bin) and @frames[frame][bin] == Complex {} }
+    }
+  }
+}
+
+proof fn zero_stays_zero(value: Complex, gain: F64) {
+  require 0.0 <= gain <= 1.0
+
+  claim if value == Complex {} { value * gain == Complex {} }
 }

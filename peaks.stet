@@ -25,28 +25,20 @@ UnfitWindow is Shown {
 // Where a frame's tones lie. It's measured before any edit, since the first bin that a mute spares
 // on a tone's flank looks just like a tone.
 data Baseline {
-  rounding: F64,        // The most that an offset's rounding adds to any bin.
-  is_top: List<Bool>,   // Whether each bin stands above its neighbors.
-  hidden_bin: LowBin?,  // A tone's bin that an offset may overshadow.
+  rounding: F64,       // The most that an offset's rounding adds to any bin.
+  is_top: List<Bool>,  // Whether each bin stands above its neighbors.
 }
 
-fn Baseline.new(bins: [Complex], above_offset: AboveOffset, is_whole: Bool) -> Baseline {
+fn Baseline.new(bins: [Complex]) -> Baseline {
   claim result.marks_tops_of(bins)
 
-  var baseline = Baseline {
-    rounding: rounding_share * bins[0].magnitude(),
-    is_top: [],
-    hidden_bin: none,
-  }
-
+  var baseline = Baseline { rounding: rounding_share * bins[0].magnitude(), is_top: [] }
   magnitudes = bins.map(value => value.magnitude())
   baseline.is_top = List.filled_by(bins.size, bin => {
     0 < bin < bins.size - 1
       and baseline.is_crest(magnitudes[bin - 1], magnitudes[bin], magnitudes[bin + 1])
   })
 
-  // Where a frame hangs over an end, the kink in a slow swing would pass for a hidden tone.
-  if is_whole and above_offset.has_tone(bins) { baseline.hidden_bin = above_offset.bin }
   baseline
 }
 
@@ -76,9 +68,9 @@ fn Baseline.is_crest(self, below: F64, middle: F64, above: F64) -> Bool {
 
 // Returns a frame's peaks of at least `min_amplitude`, from low to high. A peak is a bin that was
 // stronger than the one below and no weaker than the one above before any edit, and isn't muted.
-// Bins that differ only by rounding count as equal. Muting an offset can uncover one more.
+// Bins that differ only by rounding count as equal.
 //
-// Edits don't move a peak that was there before them, and only its own cell's gains weaken it.
+// Edits neither add a peak nor move one, and only its own cell's gains weaken it.
 pub fn Spectrogram.peaks(self, frame: Int, min_amplitude: F64) -> List<Peak> fails UnfitWindow {
   require 0 <= frame < @frames.size, not min_amplitude.is_nan()
 
@@ -123,27 +115,18 @@ fn Spectrogram.find_peaks(self, frame: Int, min_amplitude: F64) -> List<Peak> {
       }
     }
 
-    is_kept = baseline.is_top[bin] and bins[bin] != Complex {}
-    is_uncovered = baseline.hidden_bin == bin
-      and not baseline.is_top[bin]
-      and baseline.is_stronger(bins[bin].magnitude(), bins[bin - 1].magnitude())
-    if not (is_kept or is_uncovered) { continue }
-
-    // An uncovered tone had no peak to keep, so it's measured from the edited bins.
-    source = if is_kept { unedited } else { bins[..] }
-    if @measure(frame, bin, source, min_amplitude) is some(peak) { peaks.push(peak) }
+    if not baseline.is_top[bin] or bins[bin] == Complex {} { continue }
+    if @measure(frame, bin, unedited, min_amplitude) is some(peak) { peaks.push(peak) }
   }
 
   peaks
 }
 
-// Measures a peak from `source`, and fades it as its own cell has been. It's none if it's too weak.
+// Measures a peak from the unedited bins, and fades it as its own cell has been. It's none if it's
+// too weak.
 inline fn Spectrogram.measure(self, frame: Int, bin: Int, source: [Complex], least: F64) -> Peak? {
   proved require 0 <= frame < @frames.size and 0 < bin < @frames[frame].size - 1
-  proved require identical(
-    source,
-    if @baselines[frame].is_top[bin] { @unedited_bins(frame) } else { @frames[frame][..] },
-  )
+  proved require identical(source, @unedited_bins(frame))
 
   spec peak = @peak_at(frame, bin)
   claim if result is not none { @peak_at(frame, bin) returns _ }
@@ -152,7 +135,7 @@ inline fn Spectrogram.measure(self, frame: Int, bin: Int, source: [Complex], lea
   around = [source[bin - 1], source[bin], source[bin + 1]]
   (below, middle, above) = (around[0].magnitude(), around[1].magnitude(), around[2].magnitude())
 
-  // A tie or a mask may have left a neighbor the stronger.
+  // A tie may have left a neighbor the stronger.
   refined = @plan.refiner.refine(around, [min(below, middle), middle, min(above, middle)])
   if refined.amplitude < least { return none }  // This only saves time, on the many peaks of noise.
 
@@ -172,20 +155,16 @@ fn faded(amplitude: F64, from: F64, to: F64) -> F64 {
 spec fn Spectrogram.stands_out(self, frame: Int, bin: Int) -> Bool {
   require 0 <= frame < @frames.size
 
-  (baseline, bins) = (@baselines[frame], @frames[frame])
-  if not (0 < bin < bins.size - 1) { return false }
-  if baseline.is_top.get(bin) == true { return bins[bin] != Complex {} }
-
-  bin < 5
-    and baseline.hidden_bin == bin
-    and baseline.is_stronger(bins[bin].magnitude(), bins[bin - 1].magnitude())
+  0 < bin < @frames[frame].size - 1
+    and @baselines[frame].is_top.get(bin) == true
+    and @frames[frame][bin] != Complex {}
 }
 
 // What the refiner makes of a bin and its two neighbors. Only claims call this.
 fn Spectrogram.peak_at(self, frame: Int, bin: Int) -> Peak {
   require 0 <= frame < @frames.size, 0 < bin < @frames[frame].size - 1
 
-  bins = if @baselines[frame].is_top[bin] { @unedited_bins(frame) } else { @frames[frame][..] }
+  bins = @unedited_bins(frame)
   (below, middle, above) =
     (bins[bin - 1].magnitude(), bins[bin].magnitude(), bins[bin + 1].magnitude())
   around = [bins[bin - 1], bins[bin], bins[bin + 1]]

@@ -304,22 +304,14 @@ test "nor do they add a peak beside an offset or a rumble" (
   expect_only_muted_peaks_go(raised, size, changes)
 }
 
-test "under each cosine window, muting an offset uncovers a tone in the next bin" {
+test "under each cosine window, muting an offset doesn't uncover a tone in the next bin" {
   (window, bin) =
     each((Window.hamming, 2), (Window.hann, 2), (Window.blackman, 3), (Window.blackman_harris, 4))
   signal = tone(256, 256.0, F64(bin) + each(-0.3, 0.0, 0.3)).map(sample => sample - 2048.0)
   var spectrogram = plan_with(window).analyze(signal)
   expect spectrogram.peaks(whole_frame, 0.5).is_empty()
   spectrogram.mute(Region { high: F64(bin - 1) })
-  expect spectrogram.peaks(whole_frame, 0.5).map(peak => peak.bin) == [bin]
-}
-
-test "an uncovered tone is measured from the edited bins" {
-  var spectrogram = plan_with(:hann).analyze(tone(256, 256.0, 2.3).map(sample => sample - 2048.0))
-  spectrogram.mute(Region { high: 1.0 })
-  spectrogram.apply_mask(cell => if cell.bin == 2 { 0.9 } else { 1.0 })
-  [peak] = spectrogram.peaks(whole_frame, 0.5) else panic("one tone has one peak")
-  expect peak.frequency.is_near(2.4614884, 1e-7) and peak.amplitude.is_near(0.9769383, 1e-7)
+  expect spectrogram.peaks(whole_frame, 0.5).is_empty()
 }
 
 test "rebuilding and analyzing again uncovers a weak tone beside a muted one" {

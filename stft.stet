@@ -7,7 +7,6 @@ pub module
 part extent_laws, following, masks, peak_laws, peaks, tracks
 
 import math
-import ./src/above_offset { AboveOffset, LowBin }
 import ./src/complex
 import ./src/framing { Framing }
 import ./src/level { resting_level }
@@ -51,7 +50,6 @@ pub type Plan {
   weights: List<F64>,
   weight_sum: F64,
   reach: Reach,
-  above_offset: AboveOffset,
   inverse_weights: List<F64>,
   fft: RealFft,
   refiner: Refiner,
@@ -100,7 +98,6 @@ pub fn Plan.new(sample_rate: F64, size: Int, hop: Int, window: Window = :hann) -
     weights,
     weight_sum,
     reach: Reach(weights),
-    above_offset: AboveOffset(window, weights),
     inverse_weights,
     fft: RealFft(size),
     refiner,
@@ -126,7 +123,6 @@ pub spec fn Plan.is_for(self, size: Int, hop: Int, window: Window) -> Bool {
     and identical(@weights, weights_of(window, size))
     and identical(@weight_sum, math.sum(@weights))
     and @reach == Reach(@weights)
-    and identical(@above_offset, AboveOffset(window, @weights))
     and identical(@inverse_weights, inverse_weights_of(@weights, hop))
     and identical(@fft, RealFft(size))
     and identical(@refiner, Refiner(@weights))
@@ -182,7 +178,7 @@ pub fn Plan.analyze(self, signal: [F64]) -> Spectrogram fails BadSample {
     spec before = scratch
     @fft.forward(tapered, edit bins, edit scratch)
     prove identical(bins, @fft.bins_of(tapered, before))  // `transforms` needs this witness.
-    baselines.push(Baseline(bins, @above_offset, @framing.is_whole(frame, signal.size)))
+    baselines.push(Baseline(bins))
     frames.push(bins)
   }
 
@@ -229,13 +225,12 @@ pub spec fn Spectrogram.is_analysis_of(self, signal: [F64], plan: Plan) -> Bool 
   identical(@plan, plan)
     and @signal_length == signal.size
     and every frame, bins in @frames { plan.fft.transforms(plan.input_of(signal, frame), bins) }
+    and every frame, bins in @frames { @baselines[frame].marks_tops_of(bins) }
     and @is_unedited()
 }
 
 pub spec fn Spectrogram.is_unedited(self) -> Bool {
-  every frame, bins in @frames {
-    identical(@unedited_bins(frame), bins) and @baselines[frame].marks_tops_of(bins)
-  }
+  every frame, bins in @frames { identical(@unedited_bins(frame), bins) }
 }
 
 pub fn Plan.bin_count(self) -> Size { @framing.size / 2 + 1 }

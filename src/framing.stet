@@ -26,11 +26,6 @@ pub fn Framing.overlap(self, frame: Int, length: Size) -> (Int, Int) {
   (max(0, -@start(frame)), min(@size, length - @start(frame)))
 }
 
-// The frame hangs over neither end of the signal.
-pub fn Framing.is_whole(self, frame: Int, length: Size) -> Bool {
-  @overlap(frame, length) == (0, @size)
-}
-
 // The other claims take the frames' places from these functions, so this pins them down.
 pub proof fn frames_follow_the_signal(framing: Framing, length: Size, frame: Int) {
   // This reaches far beyond both ends of the longest signal.

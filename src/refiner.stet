@@ -137,7 +137,7 @@ fn response(weights: [F64], offset: F64) -> [Complex; 3] {
 }
 
 // What a tone of amplitude 1 gives the bin that's `distance` bins below it.
-pub fn gain_at(weights: [F64], distance: F64) -> Complex {
+fn gain_at(weights: [F64], distance: F64) -> Complex {
   rotation = Complex.from_turns(distance / F64(weights.size))
   var sum = Complex {}
   for weight in reverse weights { sum = sum * rotation + Complex { re: weight } }

@@ -29,15 +29,6 @@ pub fn weights_of(window: Window, size: Size) -> List<F64> {
   }
 }
 
-// The highest bin that a constant reaches, which is the order of the window's last cosine. Under
-// the sine window or a custom one it can reach them all, so only bin 0 counts as its own.
-pub table last_constant_bin(window: Window) -> Size {
-  :hamming or :hann                   => 1
-  :blackman                           => 2
-  :blackman_harris                    => 3
-  :rectangular or :sine or :custom(_) => 0
-}
-
 fn cosine_sum(terms: [F64], size: Size) -> List<F64> {
   List.filled_by(size, n => {
     var weight = 0.0
