@@ -1,3 +1,4 @@
+import math { tau }
 import ./src/models { noise, sensor, signals_agree, tone }
 
 // Frames are 20 ms apart and 80 ms long, and bins are 12.5 Hz apart.
@@ -180,4 +181,21 @@ test "a mute zeroes the cells that are nearest to some point of the region" (
         == if is_in_time and is_in_band { Complex {} } else { original.frames[frame][bin] }
     }
   }
+}
+
+// Two seconds of a signal that stays within 1.5 either way.
+fn two_tones() -> List<F64> {
+  List.filled_by(16_000, n => {
+    time = F64(n) / 8000.0
+    (tau * 440.0 * time).sin() + 0.5 * (tau * 3003.0 * time).sin()
+  })
+}
+
+const lower_tone = Region { low: 430.0, high: 450.0 }
+
+test "a mute at a long hop puts no spikes in the signal" {
+  var spectrogram = Plan(8000.0, 512, 500).analyze(two_tones())
+  spectrogram.mute(lower_tone) catch _ {}
+  expect spectrogram.rebuild().map(sample => sample.abs()).max() is some(largest)
+    and largest < 1.5 + 1e-9
 }
