@@ -126,6 +126,7 @@ spec fn is_scaled(bins: [Complex], before: [Complex], gains: [F64]) -> Bool {
 // Every edit goes through here, so that peaks can still be measured from the unedited bins.
 fn Spectrogram.replace_frame(edit self, frame: Int, take bins: List<Complex>) {
   proved require 0 <= frame < @frames.size and bins.size == @plan.bin_count()
+  proved require @plan.suits_edits()
 
   claim @has_shape_of(old self)
   claim every other, values in @frames {

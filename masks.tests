@@ -1,5 +1,5 @@
 import math { tau }
-import ./src/models { noise, sensor, signals_agree, tone }
+import ./src/models { named_windows, noise, sensor, signals_agree, tone }
 
 // Frames are 20 ms apart and 80 ms long, and bins are 12.5 Hz apart.
 fn analyze_at_800(signal: [F64]) -> Spectrogram { Plan(800.0, 64, 16).analyze(signal) }
@@ -198,4 +198,38 @@ test "a mute at a long hop puts no spikes in the signal" {
   spectrogram.mute(lower_tone) catch _ {}
   expect spectrogram.rebuild().map(sample => sample.abs()).max() is some(largest)
     and largest < 1.5 + 1e-9
+}
+
+type FrameSize = Int where 4 <= it <= 64
+type Overlap = Int where 0 <= it <= 32
+
+test "at any hop, editing a cell moves no sample by more than ten times what the cell held" (
+  size: FrameSize,
+  overlap: Overlap,
+  bin: u8,
+  seed: u8,
+  by_mask: Bool,
+) {
+  signal = noise(3 * size, seed)
+  uneven = Window.custom(noise(size, seed).map(weight => weight + 0.9))
+  for window in named_windows + [uneven] {
+    plan = Plan(1.0, size, size - overlap % size, window) catch PlanError(_) { continue }
+    var spectrogram = plan.analyze(signal)
+    cell = spectrogram.cell(spectrogram.frames.size / 2, bin % plan.bin_count())
+    held = cell.amplitude * plan.weight_sum / F64(size)
+    {
+      if by_mask {
+        spectrogram.apply_mask(other => if other == cell { 0.0 } else { 1.0 })
+      } else {
+        spectrogram.mute(Region {
+          start: cell.time,
+          end: cell.time,
+          low: cell.frequency,
+          high: cell.frequency,
+        })
+      }
+    } catch _ {}  // A refusal has to keep to the limit too.
+
+    expect signals_agree(spectrogram.rebuild(), signal, 10.0 * held + 1e-9)
+  }
 }

@@ -93,14 +93,14 @@ spec fn has_input(fft: RealFft, bins: [Complex], at: Int, value: F64) -> Bool {
 // What a Plan claims of its window is enough for every sample of every signal, even at its ends.
 pub proof fn every_sample_has_weight(framing: Framing, weights: [F64], length: Size, sample: Size) {
   require weights.size == framing.size, sample < length
-  require every offset in 0..framing.hop { keeps_offset(weights, framing.hop, offset) }
+  require every offset in 0..framing.hop { keeps_offset(weights, framing.hop, offset, 1e-5) }
 
   claim any frame in 0..framing.frame_count(length) {
     weights.get(sample - framing.start(frame)) is some(weight) and weight.abs() >= 1e-5
   }
 
   spec distance = sample + framing.leading_frames() * framing.hop + framing.size / 2
-  prove keeps_offset(weights, framing.hop, distance % framing.hop)
+  prove keeps_offset(weights, framing.hop, distance % framing.hop, 1e-5)
   prove every at in 0..weights.size {
     if at % framing.hop == distance % framing.hop and weights[at].abs() >= 1e-5 {
       any frame in 0..framing.frame_count(length) { sample - framing.start(frame) == at }

@@ -58,7 +58,7 @@ pub type Plan {
   claim @sample_rate.is_finite() and @sample_rate > 0.0
   claim @weights.size == @framing.size and @inverse_weights.size == @framing.size
   claim @fft.size == @framing.size
-  claim every offset in 0..@framing.hop { keeps_offset(@weights, @framing.hop, offset) }
+  claim every offset in 0..@framing.hop { keeps_offset(@weights, @framing.hop, offset, 1e-5) }
 
 // Plans frames of `size` samples that start `hop` samples apart. A larger size tells closer
 // frequencies apart, and blurs time more. A quarter of the size is a good hop.
@@ -113,7 +113,13 @@ pub spec fn suits(window: Window, size: Int, hop: Int) -> Bool {
   }
 
   weights = weights_of(window, size)
-  not (math.sum(weights) < 1e-5) and every offset in 0..hop { keeps_offset(weights, hop, offset) }
+  not (math.sum(weights) < 1e-5)
+    and every offset in 0..hop { keeps_offset(weights, hop, offset, 1e-5) }
+}
+
+// Each sample has a weight of at least 0.1 in some frame.
+pub spec fn Plan.suits_edits(self) -> Bool {
+  every offset in 0..@framing.hop { keeps_offset(@weights, @framing.hop, offset, 0.1) }
 }
 
 // Every part of the plan comes from these choices.

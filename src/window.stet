@@ -47,20 +47,20 @@ fn scaled_to_one(weights: [F64]) -> List<F64> {
 }
 
 // A sample meets the window at positions that are a hop apart. This says that one of them has
-// enough weight, for the samples whose first position is `offset`.
-pub spec fn keeps_offset(weights: [F64], hop: Int, offset: Int) -> Bool {
-  hop >= 1 and any at in 0..weights.size { at % hop == offset and weights[at].abs() >= min_weight }
+// a weight of at least `least`, for the samples whose first position is `offset`.
+pub spec fn keeps_offset(weights: [F64], hop: Int, offset: Int, least: F64) -> Bool {
+  hop >= 1 and any at in 0..weights.size { at % hop == offset and weights[at].abs() >= least }
 }
 
 // Returns the first offset into a frame whose sample no frame gives enough weight to.
 pub fn first_lost_offset(weights: [F64], hop: Size) -> Int? {
   require hop >= 1
 
-  claim (result is none) == every offset in 0..hop { keeps_offset(weights, hop, offset) }
+  claim (result is none) == every offset in 0..hop { keeps_offset(weights, hop, offset, min_weight) }
 
   var is_kept = List.filled(hop, false)
   for at, weight in weights {
-    invariant every offset in 0..hop { is_kept[offset] == keeps_offset(weights[..at], hop, offset) }
+    invariant every offset in 0..hop { is_kept[offset] == keeps_offset(weights[..at], hop, offset, min_weight) }
 
     if weight.abs() >= min_weight { is_kept[at % hop] = true }
   }
