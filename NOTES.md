@@ -6,7 +6,7 @@ None.
 ## Rules that must always hold
 1. A window and hop that would lose any sample of my signal are refused.
 2. If I edit nothing, I get my signal back with its offset: exactly as long, and equal within rounding.
-3. Muting zeroes the cells in the region that I named, and leaves the rest of the transform alone.
+3. A mute that's accepted zeroes the cells in the region that I named, and leaves the rest of the transform alone.
 4. Each peak joins at most one track.
 5. No track jumps farther than I allow, and none runs backward in time.
 6. A steady tone is reported at its own frequency and strength, even if it falls between two bins. That holds within the README's errors, in frames that the tone fills, two bins or more from 0 Hz and from half the sample rate, and clear of other tones and of an offset's or a drift's leakage. Under an unusual custom window, it's only as good as that window. After an edit, rule 9 gives its strength.
@@ -19,6 +19,7 @@ None.
 13. When I leave blended peaks out, no track holds one.
 14. Leaving them out loses no clear peak, unless its track is too short.
 15. Leaving them out cuts a track only where it would jump farther than I allow.
+16. An edit is refused, and changes nothing, if the window and hop weight any sample by less than 0.1 in every frame. No named window is refused at a hop of half the size or less.
 
 ## Other rules
 - A sample that's NaN, or beyond 1e250 either way, is refused by its index, so that no sum overflows.

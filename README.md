@@ -41,7 +41,7 @@ Sizes and hops are in samples, times in seconds and frequencies in hertz. Amplit
 | `Plan(sample_rate, size, hop, window)` | Checks your choices, and fails if any sample would be unrecoverable. The window is `:hann` unless you pass `:rectangular`, `:sine`, `:hamming`, `:blackman`, `:blackman_harris` or `:custom(weights)`. |
 | `plan.analyze(samples)` | Returns the `Spectrogram` of a signal of any length. |
 | `spectrogram.frames[frame][bin]` | A complex coefficient, which `time(frame)` and `frequency(bin)` label. `cell(frame, bin)` gives its amplitude. |
-| `spectrogram.mute(region)` | Zeroes each cell that the region touches. A side that you leave out is open. |
+| `spectrogram.mute(region)` | Zeroes each cell that the region touches. A side that you leave out is open. It fails with `HopTooLong` if the frames overlap too little for edits, and so does `apply_mask`. |
 | `spectrogram.apply_mask(cell => gain)` | Scales each cell by a gain from 0 to 1, which you choose from its time, frequency and amplitude. |
 | `spectrogram.rebuild()` | Returns the signal, with your edits. |
 | `spectrogram.peaks(frame, min_amplitude)` | Returns one frame's peaks, with frequencies and amplitudes refined between bins. It fails with `UnfitWindow` if a custom window can't be calibrated, and so does `tracks`. |
@@ -116,6 +116,17 @@ Blended peaks spoil a plot: in the example, the tone of 1 swings from 0.72 to 1.
 ## Choosing a size and a hop
 - Bins are `sample_rate / size` hertz apart. Under the Hann window, tones need about four bins between them to be measured well, and two from 0 Hz and from half the sample rate.
 - Use a hop of a quarter of the size, or at most half if you edit or track. A longer one can rebuild an unedited signal, but where frames meet it magnifies edits and can miss a short tone.
+- **Edits need each sample to have a weight of at least 0.1 in some frame,** with the sign ignored and a custom window scaled so that its largest weight is 1. Otherwise rebuilding would turn an edit into spikes, so every mute and mask fails with `HopTooLong`, ahead of a bad region or gain, and changes nothing. Such a plan still analyzes, rebuilds, and gives peaks and tracks. No named window is refused at a hop of half the size or less. Close to the limit, an edit can still be magnified up to ten times where frames meet.
+
+  | Window | Longest hop for edits, at size 512 | As a share of the size |
+  |-|-|-|
+  | Rectangular | 512 | All of it |
+  | Sine | 479 | About 93% |
+  | Hamming | 463 | About 90% |
+  | Hann | 407 | About 79% |
+  | Blackman | 359 | About 70% |
+  | Blackman-Harris | 309 | About 60% |
+
 - A mute fades in and out over one frame, so to silence a stretch fully, widen it by half a frame on each side. A tone fills two bins on each side of it, so widen the band too. What leaks past the band stays in the rebuilt signal, as faint tones at its edges.
 - Within half a frame of a tone's start or end, or the signal's, it reads weaker and its frequency is rougher. It can also have faint false peaks beside it, up to about a seventh of its amplitude under the rectangle.
 - A peak needn't stand far above its neighbors, so a loud click gives many short tracks if it's in noise or near an end. Set `min_peaks` above `size / hop` to drop them.
@@ -166,9 +177,10 @@ These are proved for every input, for calls that return. The laws that span call
 - **Plans.** A plan is accepted exactly if its arguments are valid, every sample gets a weight of at least 0.00001 in some frame, and the weights add up to that much. It's made from the size, hop and window that you passed. Working out a window's weights is only tested.
 - **Analyzing.** Every frame that touches the signal is kept, and is what the FFT gives for the samples there times the window. So every sample goes into some frame with a weight of at least 0.00001. The FFT itself, and the level that frames see past the ends, are only tested.
 - **Rebuilding.** The signal has exactly the original's length, even after an edit. Each sample is the sum of the inverse FFTs of all the frames that cover it, each in its place and times its inverse weight. That this undoes the analysis is only tested.
-- **Muting** zeroes exactly the cells whose extent touches the region, and leaves the others as they were. It's refused exactly if the region is backward or has a NaN, and then changes nothing.
+- **An edit is refused for its hop** exactly if some sample has no weight of 0.1 or more in any frame, whatever the region or the gains, and then it changes nothing. Which hops that leaves each named window is only tested.
+- **Muting** zeroes exactly the cells whose extent touches the region, and leaves the others as they were. At a hop that allows edits, it's refused exactly if the region is backward or has a NaN, and then changes nothing.
 - **Extents** cover the signal from its first sample to its last and from 0 Hz to half the sample rate, and reach no farther. Each holds its cell's own time and frequency. Neighbors meet with no gap, and inside the signal that's halfway between their centers, within rounding. This is proved for sample rates from 1e-30 to 1e30. That bins are `sample_rate / size` hertz apart, and the seconds that `time` gives a frame, are only tested.
-- **A mask** is accepted exactly if every gain is from 0 to 1. Then each cell is multiplied by its own gain, and otherwise nothing changes. This covers a mask whose gain depends only on its cell. The amplitude that it's shown, and where in the extent its time and frequency lie, are only tested.
+- **A mask** is accepted exactly if the hop allows edits and every gain is from 0 to 1. Then each cell is multiplied by its own gain, and otherwise nothing changes. This covers a mask whose gain depends only on its cell. The amplitude that it's shown, and where in the extent its time and frequency lie, are only tested.
 - **Refusals.** `peaks` fails exactly if the plan found its window unfit, which is never so for a named one. `tracks` fails exactly then, or for a `memory` under 2, or for any other negative or NaN setting but `min_peaks`. Which error you get, and which custom windows are found unfit, are only tested.
 - **A frame's peaks** are exactly its bins that stood above their neighbors before any edit, aren't muted and reach `min_amplitude`. Each comes once, with its frame's time. What counts as a tie, and the refined frequency and amplitude, are only tested.
 - **No mute or mask adds a peak,** moves one or makes it stronger, and if the peak's own cell is unchanged, then so is the peak. This compares the peaks after any number of edits with those of the unedited transform, at a `min_amplitude` of 0 or more. That an edit doesn't bring back a peak that an earlier one removed, and that the amplitude follows its cell's gains, are only tested.
@@ -183,7 +195,7 @@ No proof says that a track follows one tone, or that a clear peak measures just 
 These are also only tested:
 - The coefficients match the Fourier transform's definition, whatever the FFT's working memory held before.
 - An unedited signal comes back, with its offset, within 1e-14 of its scale under a named window with a hop from 1/128 to half of the size. With a shorter hop, that grows to `1e-16 * size / hop`. It's within 1e-9 at the faintest weight that's accepted. Uneven and negative weights rebuild too.
-- Muted tones vanish from the rebuilt signal.
+- Muted tones vanish from the rebuilt signal. Muting a cell moves no sample by more than ten times what the cell held, at any hop.
 - A steady tone has its own frequency and strength, with noise and near both ends of the range, within the limits above.
 - After any edits, a peak has its old frequency, and its old amplitude times its cell's gains.
 - A custom window made of cosines is refused, or else finds a tone and nothing much stronger. The usual custom windows aren't refused.

@@ -11,6 +11,16 @@ pub type Region = region.Region
 // sample, so that a mask from time 0 covers it.
 pub data Cell { frame: Int, bin: Int, time: F64, frequency: F64, amplitude: F64 }
 
+// The plan gives some sample a weight under 0.1 in every frame, so rebuilding would turn an edit
+// into spikes. It still rebuilds an unedited signal, and gives peaks and tracks.
+pub data HopTooLong {}
+
+HopTooLong is Shown {
+  fn text(self) -> Text {
+    "the frames overlap too little for a mute or a mask under this window, so use a shorter hop"
+  }
+}
+
 pub data BadRegion {}
 
 BadRegion is Shown {
@@ -26,8 +36,9 @@ BadGain is Shown {
 }
 
 // Zeroes each cell that the region touches. In the rebuilt signal, its edges fade over one frame.
-pub fn Spectrogram.mute(edit self, muted: Region) fails BadRegion {
-  claim succeeds == (muted.start <= muted.end and muted.low <= muted.high)
+pub fn Spectrogram.mute(edit self, muted: Region) fails HopTooLong | BadRegion {
+  claim (fails HopTooLong) == not @suits_edits()
+  claim succeeds == (@suits_edits() and muted.start <= muted.end and muted.low <= muted.high)
   claim if fails { identical(self, old self) }
   claim @has_shape_of(old self) and @keeps_zeros_of(old self)
   claim if succeeds {
@@ -36,6 +47,7 @@ pub fn Spectrogram.mute(edit self, muted: Region) fails BadRegion {
     }
   }
 
+  if not @plan.allows_edits { fail HopTooLong {} }
   if not muted.is_valid() { fail BadRegion {} }
 
   is_in_band = List.filled_by(@plan.bin_count(), bin => muted.touches(@bin_extent(bin)))
@@ -59,10 +71,12 @@ spec fn Spectrogram.after_muting(self, muted: Region, frame: Int, bin: Int) -> C
 }
 
 // Multiplies each cell by a gain from 0, which mutes it, to 1, which keeps it.
-pub fn Spectrogram.apply_mask(edit self, gain_of: fn(Cell) -> F64) fails BadGain {
-  claim succeeds == every frame, bins in old @frames {
-    every bin in 0..bins.size { 0.0 <= gain_of((old self).cell(frame, bin)) <= 1.0 }
-  }
+pub fn Spectrogram.apply_mask(edit self, gain_of: fn(Cell) -> F64) fails HopTooLong | BadGain {
+  claim (fails HopTooLong) == not @suits_edits()
+  claim succeeds
+    == (@suits_edits() and every frame, bins in old @frames {
+      every bin in 0..bins.size { 0.0 <= gain_of((old self).cell(frame, bin)) <= 1.0 }
+    })
 
   claim if fails { identical(self, old self) }
   claim @has_shape_of(old self) and @keeps_zeros_of(old self)
@@ -73,6 +87,8 @@ pub fn Spectrogram.apply_mask(edit self, gain_of: fn(Cell) -> F64) fails BadGain
       }
     }
   }
+
+  if not @plan.allows_edits { fail HopTooLong {} }
 
   // Every gain is checked before any is applied, so that a failure changes nothing.
   var gains = List<List<F64>>()
@@ -126,7 +142,7 @@ spec fn is_scaled(bins: [Complex], before: [Complex], gains: [F64]) -> Bool {
 // Every edit goes through here, so that peaks can still be measured from the unedited bins.
 fn Spectrogram.replace_frame(edit self, frame: Int, take bins: List<Complex>) {
   proved require 0 <= frame < @frames.size and bins.size == @plan.bin_count()
-  proved require @plan.suits_edits()
+  proved require @suits_edits()
 
   claim @has_shape_of(old self)
   claim every other, values in @frames {
@@ -184,6 +200,13 @@ fn Spectrogram.time_in_signal(self, half_samples: Int) -> F64 {
   if half_samples >= 2 * last { return F64(last) / @plan.sample_rate }
 
   F64(max(half_samples, 0)) / 2.0 / @plan.sample_rate
+}
+
+// Each sample has a weight of at least 0.1 in some frame.
+pub spec fn Spectrogram.suits_edits(self) -> Bool {
+  every offset in 0..@plan.framing.hop {
+    keeps_offset(@plan.weights, @plan.framing.hop, offset, 0.1)
+  }
 }
 
 // Nothing differs but the values in the cells, and those were the same before any edit.

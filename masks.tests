@@ -193,11 +193,71 @@ fn two_tones() -> List<F64> {
 
 const lower_tone = Region { low: 430.0, high: 450.0 }
 
-test "a mute at a long hop puts no spikes in the signal" {
-  var spectrogram = Plan(8000.0, 512, 500).analyze(two_tones())
-  spectrogram.mute(lower_tone) catch _ {}
-  expect spectrogram.rebuild().map(sample => sample.abs()).max() is some(largest)
-    and largest < 1.5 + 1e-9
+test "at a long hop, edits are refused ahead of a bad region or gain, and change nothing" {
+  signal = two_tones()
+  var spectrogram = Plan(8000.0, 512, 500).analyze(signal)
+  expect spectrogram.mute(lower_tone) fails HopTooLong {}
+  expect spectrogram.mute(Region { start: 2.0, end: 1.0 }) fails HopTooLong {}
+  for gain in [1.0, 2.0] { expect spectrogram.apply_mask(_ => gain) fails HopTooLong {} }
+  expect "{HopTooLong {}}".ends_with("use a shorter hop")
+
+  expect signals_agree(spectrogram.rebuild(), signal, 1e-9)
+  tracks = spectrogram.tracks(TrackRules {
+    min_amplitude: 0.05,
+    max_jump: 150.0,
+    max_gap: 2,
+    min_peaks: 10,
+  })
+
+  expect tracks.map(track => track.peaks.size) == [33, 33]
+}
+
+// Whether a mute and a mask are accepted, which even an empty signal shows.
+fn accepts_edits(plan: Plan, signal: [F64] = []) -> Bool {
+  var spectrogram = plan.analyze(signal)
+  spectrogram.mute(lower_tone) catch HopTooLong(_) {
+    expect spectrogram.apply_mask(_ => 1.0) fails HopTooLong {}
+    return false
+  }
+
+  spectrogram.apply_mask(_ => 1.0)
+  true
+}
+
+test "each named window has a longest hop for edits, whatever the signal" {
+  (window, longest) = each(
+    (Window.sine, 479),
+    (Window.hamming, 463),
+    (Window.hann, 407),
+    (Window.blackman, 359),
+    (Window.blackman_harris, 309),
+  )
+
+  for signal in [two_tones(), []] {
+    expect accepts_edits(Plan(8000.0, 512, longest, window), signal)
+    expect not accepts_edits(Plan(8000.0, 512, longest + 1, window), signal)
+  }
+}
+
+test "the rectangle can be edited at any hop" {
+  expect accepts_edits(Plan(8000.0, 512, 512, :rectangular), two_tones())
+}
+
+test "no named window's edits are refused at a hop of half the size or less" {
+  window = each(named_windows)
+  for size in 2..=24 {
+    for hop in 1..=size / 2 { expect accepts_edits(Plan(1.0, size, hop, window)) }
+  }
+
+  for size in [511, 512, 4096] { expect accepts_edits(Plan(1.0, size, size / 2, window)) }
+}
+
+test "a custom weight counts by its size beside the largest, and a tenth is enough" {
+  expect accepts_edits(Plan(1.0, 2, 2, :custom([10.0, each(1.0, -1.0)])))
+  expect not accepts_edits(Plan(1.0, 2, 2, :custom([10.0, 0.999])))
+
+  // Faint weights in several frames don't add up.
+  expect not accepts_edits(Plan(1.0, 6, 2, :custom([1.0, 0.09, 1.0, 0.09, 1.0, 0.09])))
 }
 
 type FrameSize = Int where 4 <= it <= 64
@@ -228,7 +288,9 @@ test "at any hop, editing a cell moves no sample by more than ten times what the
           high: cell.frequency,
         })
       }
-    } catch _ {}  // A refusal has to keep to the limit too.
+    } catch HopTooLong(_) {
+      expect 2 * plan.framing.hop > size or window is :custom(_)
+    }
 
     expect signals_agree(spectrogram.rebuild(), signal, 10.0 * held + 1e-9)
   }

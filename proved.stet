@@ -11,12 +11,14 @@ pub fn round_trip(plan: Plan, signal: [F64]) -> List<F64> {
   plan.analyze(signal).rebuild()
 }
 
-// No cell outlives a mute if its own time and frequency are in the region.
+// Where edits are allowed, no cell outlives a mute if its own time and frequency are in the region.
 pub fn muted(spectrogram: Spectrogram, region: Region, frame: Int, bin: Int) -> Complex {
   proved require spectrogram.has_cell(frame, bin) and spectrogram.has_ordinary_scale()
 
   spec cell = spectrogram.cell(frame, bin)
-  claim if region.has(cell.time, cell.frequency) { succeeds and result == Complex {} }
+  claim if spectrogram.suits_edits() and region.has(cell.time, cell.frequency) {
+    succeeds and result == Complex {}
+  }
 
   proof stft.extent_holds_its_cell(spectrogram, frame, bin)
   var edited = spectrogram
@@ -30,9 +32,10 @@ pub fn masked(spectrogram: Spectrogram, gains: [List<F64>]) -> Spectrogram {
   proved require gains.size == spectrogram.frames.size
   proved require every frame, bins in spectrogram.frames { gains[frame].size == bins.size }
 
-  claim succeeds == every row in gains {
-    every gain in row { 0.0 <= gain <= 1.0 }
-  }
+  claim succeeds
+    == (spectrogram.suits_edits() and every row in gains {
+      every gain in row { 0.0 <= gain <= 1.0 }
+    })
 
   claim if succeeds {
     every frame, bins in spectrogram.frames {

@@ -54,11 +54,14 @@ pub type Plan {
   fft: RealFft,
   refiner: Refiner,
   measures_tones: Bool,
+  allows_edits: Bool,
 }
   claim @sample_rate.is_finite() and @sample_rate > 0.0
   claim @weights.size == @framing.size and @inverse_weights.size == @framing.size
   claim @fft.size == @framing.size
   claim every offset in 0..@framing.hop { keeps_offset(@weights, @framing.hop, offset, 1e-5) }
+  claim @allows_edits
+    == every offset in 0..@framing.hop { keeps_offset(@weights, @framing.hop, offset, 0.1) }
 
 // Plans frames of `size` samples that start `hop` samples apart. A larger size tells closer
 // frequencies apart, and blurs time more. A quarter of the size is a good hop.
@@ -102,6 +105,7 @@ pub fn Plan.new(sample_rate: F64, size: Int, hop: Int, window: Window = :hann) -
     fft: RealFft(size),
     refiner,
     measures_tones,
+    allows_edits: first_lost_offset(weights, hop, least: windows.min_edit_weight) is none,
   }
 }
 
@@ -115,11 +119,6 @@ pub spec fn suits(window: Window, size: Int, hop: Int) -> Bool {
   weights = weights_of(window, size)
   not (math.sum(weights) < 1e-5)
     and every offset in 0..hop { keeps_offset(weights, hop, offset, 1e-5) }
-}
-
-// Each sample has a weight of at least 0.1 in some frame.
-pub spec fn Plan.suits_edits(self) -> Bool {
-  every offset in 0..@framing.hop { keeps_offset(@weights, @framing.hop, offset, 0.1) }
 }
 
 // Every part of the plan comes from these choices.

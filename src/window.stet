@@ -17,6 +17,9 @@ pub type Window =
 // more than five of a float's sixteen digits, so the sample counts as lost.
 pub const min_weight = 1e-5
 
+// It divides an edit's changes by the weight too. Below this one, they'd grow more than tenfold.
+pub const min_edit_weight = 0.1
+
 pub fn weights_of(window: Window, size: Size) -> List<F64> {
   match window {
     :rectangular => List.filled(size, 1.0)
@@ -52,17 +55,19 @@ pub spec fn keeps_offset(weights: [F64], hop: Int, offset: Int, least: F64) -> B
   hop >= 1 and any at in 0..weights.size { at % hop == offset and weights[at].abs() >= least }
 }
 
-// Returns the first offset into a frame whose sample no frame gives enough weight to.
-pub fn first_lost_offset(weights: [F64], hop: Size) -> Int? {
+// Returns the first offset into a frame whose sample no frame gives a weight of `least`.
+pub fn first_lost_offset(weights: [F64], hop: Size, least: F64 = min_weight) -> Int? {
   require hop >= 1
 
-  claim (result is none) == every offset in 0..hop { keeps_offset(weights, hop, offset, min_weight) }
+  claim (result is none) == every offset in 0..hop { keeps_offset(weights, hop, offset, least) }
 
   var is_kept = List.filled(hop, false)
   for at, weight in weights {
-    invariant every offset in 0..hop { is_kept[offset] == keeps_offset(weights[..at], hop, offset, min_weight) }
+    invariant every offset in 0..hop {
+      is_kept[offset] == keeps_offset(weights[..at], hop, offset, least)
+    }
 
-    if weight.abs() >= min_weight { is_kept[at % hop] = true }
+    if weight.abs() >= least { is_kept[at % hop] = true }
   }
 
   is_kept.find(false)
