@@ -2,6 +2,7 @@
 
 part of stft
 
+import cost
 import ./src/region
 
 pub type Region = region.Region
@@ -47,6 +48,15 @@ pub fn Spectrogram.mute(edit self, muted: Region) fails HopTooLong | BadRegion {
     }
   }
 
+  // Its work goes by the frames that it touches, however many others there are.
+  claim every from: Size {
+    every count: Size {
+      if (old self).touches_only(muted, from, count) {
+        cost.steps() <= 200 + 8 * (count + 1) * (@plan.bin_count() + 8)
+      }
+    }
+  }
+
   if not @plan.allows_edits { fail HopTooLong {} }
   if not muted.is_valid() { fail BadRegion {} }
 
@@ -63,6 +73,13 @@ pub fn Spectrogram.mute(edit self, muted: Region) fails HopTooLong | BadRegion {
     @replace_frame(frame, List.filled_by(@frames[frame].size, bin => {
       if is_in_band[bin] { Complex {} } else { @frames[frame][bin] }
     }))
+  }
+}
+
+// The region touches no frame but these.
+spec fn Spectrogram.touches_only(self, muted: Region, from: Int, count: Int) -> Bool {
+  every frame in 0..@frames.size {
+    if muted.touches(@frame_extent(frame)) { from <= frame < from + count }
   }
 }
 
