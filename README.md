@@ -133,7 +133,7 @@ Blended peaks spoil a plot: in the example, the tone of 1 swings from 0.72 to 1.
 - A time is that of the frame's center, so pad a custom window with zeros on both sides alike. With its weight to one side, tones are reported early or late.
 - Any size works. One with a prime factor above 5 is several times slower. The whole transform is held in memory, at about `9 * size / hop` bytes a sample. A frame that you edit takes nearly twice as much, since its unedited bins are kept for its peaks.
 
-With a size of 1,024 and a hop of 256, analyzing, rebuilding or tracking a tone through ten minutes of 48 kHz sound each take about a second or less (bench/main.stet). Tracking visits every track that's in a gap, in every frame. So with a long `max_gap` and a small `max_jump`, keep `min_amplitude` above the noise, or it can take a hundred times as long.
+With a size of 1,024 and a hop of 256, analyzing, rebuilding or tracking a tone through ten minutes of 48 kHz sound each take about a second or less (bench/main.stet). A mute's time goes by the frames that it touches, so one small mute for each of that tone's 112,500 peaks takes no longer than analyzing (test/many_mutes.stet). A mask always visits every cell. Tracking visits every track that's in a gap, in every frame. So with a long `max_gap` and a small `max_jump`, keep `min_amplitude` above the noise, or it can take a hundred times as long.
 
 ## How closely a steady tone is measured
 Near 0 Hz and half the sample rate, a tone meets its own mirror image. These are the largest errors in a lone tone's frequency, in bins, and in its amplitude, by its distance from the nearer end. They're for frames that the tone fills, with the other end at least eight bins farther off. In a smaller frame they can be up to twice as large.
@@ -178,7 +178,7 @@ These are proved for every input, for calls that return. The laws that span call
 - **Analyzing.** Every frame that touches the signal is kept, and is what the FFT gives for the samples there times the window. So every sample goes into some frame with a weight of at least 0.00001. The FFT itself, and the level that frames see past the ends, are only tested.
 - **Rebuilding.** The signal has exactly the original's length, even after an edit. Each sample is the sum of the inverse FFTs of all the frames that cover it, each in its place and times its inverse weight. That this undoes the analysis is only tested.
 - **An edit is refused for its hop** exactly if some sample has no weight of 0.1 or more in any frame, whatever the region or the gains, and then it changes nothing. Which hops that leaves each named window is only tested.
-- **Muting** zeroes exactly the cells whose extent touches the region, and leaves the others as they were. At a hop that allows edits, it's refused exactly if the region is backward or has a NaN, and then changes nothing.
+- **Muting** zeroes exactly the cells whose extent touches the region, and leaves the others as they were. At a hop that allows edits, it's refused exactly if the region is backward or has a NaN, and then changes nothing. By Stet's count of steps, its work is at most a fixed amount for each bin of the frames in the region's span of time, and of one frame more, whatever the signal's length. The seconds that it takes are only tested.
 - **Extents** cover the signal from its first sample to its last and from 0 Hz to half the sample rate, and reach no farther. Each holds its cell's own time and frequency. Neighbors meet with no gap, and inside the signal that's halfway between their centers, within rounding. This is proved for sample rates from 1e-30 to 1e30. That bins are `sample_rate / size` hertz apart, and the seconds that `time` gives a frame, are only tested.
 - **A mask** is accepted exactly if the hop allows edits and every gain is from 0 to 1. Then each cell is multiplied by its own gain, and otherwise nothing changes. This covers a mask whose gain depends only on its cell. The amplitude that it's shown, and where in the extent its time and frequency lie, are only tested.
 - **Refusals.** `peaks` fails exactly if the plan found its window unfit, which is never so for a named one. `tracks` fails exactly then, or for a `memory` under 2, or for any other negative or NaN setting but `min_peaks`. Which error you get, and which custom windows are found unfit, are only tested.

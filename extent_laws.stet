@@ -125,6 +125,54 @@ spec fn bin_at(spectrogram: Spectrogram, frequency: F64, from: Size) -> Size {
   }
 }
 
+// This holds at any scale, so a mute can search for its frames.
+proof fn frame_extents_rise(spectrogram: Spectrogram, earlier: Int, later: Int) {
+  require 0 <= earlier <= later < spectrogram.frames.size
+
+  claim spectrogram.frame_extent(earlier).start <= spectrogram.frame_extent(later).start
+  claim spectrogram.frame_extent(earlier).end <= spectrogram.frame_extent(later).end
+
+  spec framing = spectrogram.plan.framing
+  prove -framing.size
+    <= framing.center(earlier)
+    <= framing.center(later)
+    < spectrogram.signal_length + framing.size
+  times_never_fall(
+    spectrogram,
+    2 * framing.center(earlier) - framing.hop,
+    2 * framing.center(later) - framing.hop,
+  )
+  times_never_fall(
+    spectrogram,
+    2 * framing.center(earlier) + framing.hop,
+    2 * framing.center(later) + framing.hop,
+  )
+}
+
+proof fn times_never_fall(spectrogram: Spectrogram, earlier: Int, later: Int) {
+  require -(1 << 60) <= earlier <= later <= 1 << 60
+
+  claim spectrogram.time_in_signal(earlier) <= spectrogram.time_in_signal(later)
+
+  spec rate = spectrogram.plan.sample_rate
+  spec last = max(spectrogram.signal_length - 1, 0)
+  spec low = F64(max(earlier, 0)) / 2.0
+  spec high = F64(max(later, 0)) / 2.0
+  if earlier >= 2 * last {
+    quotients_rise(F64(last), F64(last), rate)
+  } else if later >= 2 * last {
+    quotients_rise(low, F64(last), rate)
+  } else {
+    quotients_rise(low, high, rate)
+  }
+}
+
+proof fn quotients_rise(low: F64, high: F64, divisor: F64) {
+  require 0.0 <= low <= high, high.is_finite(), divisor > 0.0, divisor.is_finite()
+
+  claim low / divisor <= high / divisor
+}
+
 proof fn hertz_rise(plan: Plan, lower: Int, upper: Int) {
   require 0 <= lower <= upper <= plan.framing.size, 1e-30 <= plan.sample_rate <= 1e30
 

@@ -61,19 +61,69 @@ pub fn Spectrogram.mute(edit self, muted: Region) fails HopTooLong | BadRegion {
   if not muted.is_valid() { fail BadRegion {} }
 
   is_in_band = List.filled_by(@plan.bin_count(), bin => muted.touches(@bin_extent(bin)))
-  for frame in 0..@frames.size {
-    invariant every done in 0..frame {
-      every bin, value in @frames[done] {
-        identical(value, (old self).after_muting(muted, done, bin))
+  (first, end) = @frames_touched_by(muted)
+  prove every from: Size {
+    every count: Size {
+      if @touches_only(muted, from, count) { end - first <= count }
+    }
+  } by {
+    prove if first < end {
+      muted.touches(@frame_extent(first)) and muted.touches(@frame_extent(end - 1))
+    }
+  }
+
+  for frame in first..end {
+    invariant cost.steps() <= 200 + 8 * (frame - first + 1) * (@plan.bin_count() + 8)
+    invariant every other, bins in old @frames {
+      if first <= other < frame {
+        every bin, value in @frames[other] {
+          identical(value, (old self).after_muting(muted, other, bin))
+        }
+      } else {
+        identical(@frames[other], bins)
       }
     }
-
-    if not muted.touches(@frame_extent(frame)) { continue }
 
     @replace_frame(frame, List.filled_by(@frames[frame].size, bin => {
       if is_in_band[bin] { Complex {} } else { @frames[frame][bin] }
     }))
   }
+}
+
+// Returns the first frame that a region touches, and the one after the last.
+fn Spectrogram.frames_touched_by(self, muted: Region) -> (Int, Int) {
+  proved require muted.is_valid()
+
+  claim 0 <= result.0 <= @frames.size and 0 <= result.1 <= @frames.size
+  claim every frame in 0..@frames.size {
+    muted.touches(@frame_extent(frame)) == (result.0 <= frame < result.1)
+  }
+
+  claim cost.steps() <= 150
+
+  first = @frames.size.partition_point(frame => @frame_extent(frame).end < muted.start)
+  end = @frames.size.partition_point(frame => @frame_extent(frame).start <= muted.end)
+  prove every frame in 0..@frames.size {
+    (muted.start <= @frame_extent(frame).end) == (first <= frame)
+  } by {
+    if frame < first {
+      frame_extents_rise(self, frame, first - 1)
+    } else {
+      frame_extents_rise(self, first, frame)
+    }
+  }
+
+  prove every frame in 0..@frames.size {
+    (@frame_extent(frame).start <= muted.end) == (frame < end)
+  } by {
+    if frame < end {
+      frame_extents_rise(self, frame, end - 1)
+    } else {
+      frame_extents_rise(self, end, frame)
+    }
+  }
+
+  (first, end)
 }
 
 // The region touches no frame but these.

@@ -159,6 +159,7 @@ pub type Spectrogram {
 }
   claim @frames.size == @plan.framing.frame_count(@signal_length)
   claim every bins in @frames { bins.size == @plan.bin_count() }
+  claim @signal_length <= 1 << 48  // No list holds more, and a float holds any position exactly.
   claim @baselines.size == @frames.size
   claim every _, bins in @originals { bins.size == @plan.bin_count() }
 
