@@ -87,9 +87,9 @@ Without `following`, the hum breaks into two tracks and the rising tone reads 1.
 | Setting | Default | How to choose it |
 |-|-|-|
 | `max_stray`, in hertz | None | Start with a bin or so. It has to cover how far a tone bends from a straight line over the memory and a crossing. A new track's course is level, so it also has to cover a tone's rise in one frame. |
-| `memory`, in peaks | 16 | A longer one steadies a course in noise. A shorter one follows bends, and settles sooner. |
+| `memory`, in peaks | 16 | A longer one steadies a course in noise. A shorter one follows bends, and settles sooner. Close tones and short hops need more, as below. |
 | `crossing_width`, in bins | 4 | The distance at which two tones disturb each other. That's about 4 under Hann, and more under Blackman or Blackman-Harris, or beside a much louder tone. |
-| `max_crossing`, in frames | 200 | At least the frames that two tones spend within the width: twice the width in hertz, over the hertz a frame by which they close. The example needs 2 × 62.5 / 1.6 = 78. Much more can blend steady neighbors whose courses wobble. |
+| `max_crossing`, in frames | 200 | At least the frames that two tones spend within the width: twice the width in hertz, over the hertz a frame by which they close. The example needs 2 × 62.5 / 1.6 = 78. Even the default can blend steady neighbors whose courses wobble, as below. |
 | `leave_out_blended` | `false` | Turn it on to plot or measure each tone's level or frequency, as below. Leave it off to see how long a track was heard, crossings included. |
 | `max_jump`, in hertz | None | It limits the step over a crossing too. Allow for all that a tone moves while it's hidden, and for a shared peak that lies off its course. Twice the width in hertz suits a tone that crosses a hum, and two that move the same way need more. It can be generous, since `max_stray` keeps tones apart. |
 
@@ -99,8 +99,23 @@ The stray and the width may be infinite. A negative or NaN setting, or a memory 
 - A course runs straight on through a crossing. A tone that bends there by more than `max_stray` gets a new track, and two that come together and turn back may swap.
 - Tones that meet before both tracks have settled aren't crossing. Nor are close tones whose courses don't meet, or the ends of a crossing that's longer than `max_crossing`. Their peaks count as clear, so they can bend a course or read too strong.
 - A blended peak measures both tones, so don't read either one's frequency or strength from it. A tone that's loudest during a crossing is reported at its loudest outside it.
+- Close steady tones can pass for a slow crossing, even under the defaults. The next section says how to keep them whole.
 - Tracks of noise settle and cross too, even those that `min_peaks` drops, and so blend a real tone's peaks. Keep `min_amplitude` above the noise.
 - Following usually takes up to twice as long as plain tracking, in noise too, or three times with a long `max_gap`. The time grows with the tracks that are open, and some settings keep thousands open in noise. A `memory` of 2 to 4 took up to 13 times as long. With a `max_stray` under a tenth of a bin as well, or with that stray and a `max_gap` of 200, it took up to 40 times.
+
+### Close tones and short hops
+Two steady tones within `crossing_width` beat, so their peaks wobble. A memory that spans too little time takes the wobble for a slope, and the tracks then count as crossing. **They can swap, break or lose most of their peaks, with no warning.** A short hop makes it worse, since the same `memory` spans less time. Here are four seconds of two tones of 1, with the example's other settings and blended peaks left out:
+
+| Tones | Hop | With the defaults | With `memory: 64` |
+|-|-|-|-|
+| 1,000 and 1,036 Hz | 128 | Two tracks that swap, and keep 68 of their 250 peaks | Two of 250 peaks |
+| 1,000 and 1,050 Hz | 32 | Four tracks | Two of 1,000 peaks |
+
+- **Set `memory` to `8 * size / hop`, or 64 if that's more.** That's 64 for the first pair, and 128 for the second. The price is that tracks settle later and follow bends less closely, so a real crossing within their first `memory` peaks is missed.
+- **Keep `max_crossing` near what your slowest real crossing needs.** The longer it is, the fainter a wobble that counts. A `max_crossing` of 80 also mends the first pair. If your tones never cross, set it to 0, or don't follow.
+- **At a short hop, scale `max_crossing` too,** since a crossing spans more frames. The default suits a hop of a quarter of the size, and `50 * size / hop` spans the same time at any other. At a hop of 32, the example's hum reads 0.435 with 200 and a memory of 64, and 0.404 with 800 and 128.
+
+Those two formulas keep both pairs whole. They're tested under Hann, on tones from 2.6 to 4.5 bins apart, at hops from 1/16 to half of the size. Tones about two bins apart or less share a peak in some frames, and need a larger `size`.
 
 ### Leaving blended peaks out
 Blended peaks spoil a plot: in the example, the tone of 1 swings from 0.72 to 1.40 while it crosses the hum. With `Following { max_stray: 20.0, leave_out_blended: true }`, no track holds one, and the example prints:
