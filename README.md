@@ -193,7 +193,7 @@ These are proved for every input, for calls that return. The laws that span call
 - **Analyzing.** Every frame that touches the signal is kept, and is what the FFT gives for the samples there times the window. So every sample goes into some frame with a weight of at least 0.00001. The FFT itself, and the level that frames see past the ends, are only tested.
 - **Rebuilding.** The signal has exactly the original's length, even after an edit. Each sample is the sum of the inverse FFTs of all the frames that cover it, each in its place and times its inverse weight. That this undoes the analysis is only tested.
 - **An edit is refused for its hop** exactly if some sample has no weight of 0.1 or more in any frame, whatever the region or the gains, and then it changes nothing. Which hops that leaves each named window is only tested.
-- **Muting** zeroes exactly the cells whose extent touches the region, and leaves the others as they were. At a hop that allows edits, it's refused exactly if the region is backward or has a NaN, and then changes nothing. By Stet's count of steps, its work is at most a fixed amount for each bin of the frames in the region's span of time, and of one frame more, whatever the signal's length. The seconds that it takes are only tested.
+- **Muting** zeroes exactly the cells whose extent touches the region, and leaves the others as they were. At a hop that allows edits, it's refused exactly if the region is backward or has a NaN, and then changes nothing.
 - **Extents** cover the signal from its first sample to its last and from 0 Hz to half the sample rate, and reach no farther. Each holds its cell's own time and frequency. Neighbors meet with no gap, and inside the signal that's halfway between their centers, within rounding. This is proved for sample rates from 1e-30 to 1e30. That bins are `sample_rate / size` hertz apart, and the seconds that `time` gives a frame, are only tested.
 - **A mask** is accepted exactly if the hop allows edits and every gain is from 0 to 1. Then each cell is multiplied by its own gain, and otherwise nothing changes. This covers a mask whose gain depends only on its cell. The amplitude that it's shown, and where in the extent its time and frequency lie, are only tested.
 - **Refusals.** `peaks` fails exactly if the plan found its window unfit, which is never so for a named one. `tracks` fails exactly then, or for a `memory` under 2, or for any other negative or NaN setting but `min_peaks`. Which error you get, and which custom windows are found unfit, are only tested.
@@ -211,6 +211,7 @@ These are also only tested:
 - The coefficients match the Fourier transform's definition, whatever the FFT's working memory held before.
 - An unedited signal comes back, with its offset, within 1e-14 of its scale under a named window with a hop from 1/128 to half of the size. With a shorter hop, that grows to `1e-16 * size / hop`. It's within 1e-9 at the faintest weight that's accepted. Uneven and negative weights rebuild too.
 - Muted tones vanish from the rebuilt signal. Muting a cell moves no sample by more than ten times what the cell held, at any hop.
+- A small mute takes about as long in a long signal as in a short one, wherever it lies.
 - A steady tone has its own frequency and strength, with noise and near both ends of the range, within the limits above.
 - After any edits, a peak has its old frequency, and its old amplitude times its cell's gains.
 - A custom window made of cosines is refused, or else finds a tone and nothing much stronger. The usual custom windows aren't refused.

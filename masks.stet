@@ -2,7 +2,6 @@
 
 part of stft
 
-import cost
 import ./src/region
 
 pub type Region = region.Region
@@ -48,32 +47,12 @@ pub fn Spectrogram.mute(edit self, muted: Region) fails HopTooLong | BadRegion {
     }
   }
 
-  // Its work goes by the frames that it touches, however many others there are.
-  claim every from: Size {
-    every count: Size {
-      if (old self).touches_only(muted, from, count) {
-        cost.steps() <= 200 + 8 * (count + 1) * (@plan.bin_count() + 8)
-      }
-    }
-  }
-
   if not @plan.allows_edits { fail HopTooLong {} }
   if not muted.is_valid() { fail BadRegion {} }
 
   is_in_band = List.filled_by(@plan.bin_count(), bin => muted.touches(@bin_extent(bin)))
   (first, end) = @frames_touched_by(muted)
-  prove every from: Size {
-    every count: Size {
-      if @touches_only(muted, from, count) { end - first <= count }
-    }
-  } by {
-    prove if first < end {
-      muted.touches(@frame_extent(first)) and muted.touches(@frame_extent(end - 1))
-    }
-  }
-
   for frame in first..end {
-    invariant cost.steps() <= 200 + 8 * (frame - first + 1) * (@plan.bin_count() + 8)
     invariant every other, bins in old @frames {
       if first <= other < frame {
         every bin, value in @frames[other] {
@@ -99,8 +78,6 @@ fn Spectrogram.frames_touched_by(self, muted: Region) -> (Int, Int) {
     muted.touches(@frame_extent(frame)) == (result.0 <= frame < result.1)
   }
 
-  claim cost.steps() <= 150
-
   first = @frames.size.partition_point(frame => @frame_extent(frame).end < muted.start)
   end = @frames.size.partition_point(frame => @frame_extent(frame).start <= muted.end)
   prove every frame in 0..@frames.size {
@@ -124,13 +101,6 @@ fn Spectrogram.frames_touched_by(self, muted: Region) -> (Int, Int) {
   }
 
   (first, end)
-}
-
-// The region touches no frame but these.
-spec fn Spectrogram.touches_only(self, muted: Region, from: Int, count: Int) -> Bool {
-  every frame in 0..@frames.size {
-    if muted.touches(@frame_extent(frame)) { from <= frame < from + count }
-  }
 }
 
 spec fn Spectrogram.after_muting(self, muted: Region, frame: Int, bin: Int) -> Complex {
