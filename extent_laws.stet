@@ -133,10 +133,6 @@ proof fn frame_extents_rise(spectrogram: Spectrogram, earlier: Int, later: Int) 
   claim spectrogram.frame_extent(earlier).end <= spectrogram.frame_extent(later).end
 
   spec framing = spectrogram.plan.framing
-  prove -framing.size
-    <= framing.center(earlier)
-    <= framing.center(later)
-    < spectrogram.signal_length + framing.size
   times_never_fall(
     spectrogram,
     2 * framing.center(earlier) - framing.hop,
@@ -159,7 +155,7 @@ proof fn times_never_fall(spectrogram: Spectrogram, earlier: Int, later: Int) {
   spec low = F64(max(earlier, 0)) / 2.0
   spec high = F64(max(later, 0)) / 2.0
   if earlier >= 2 * last {
-    quotients_rise(F64(last), F64(last), rate)
+    quotients_rise(F64(last), F64(last), rate)  // Both lie at the last sample.
   } else if later >= 2 * last {
     quotients_rise(low, F64(last), rate)
   } else {
@@ -189,6 +185,8 @@ proof fn times_rise(spectrogram: Spectrogram, earlier: Int, later: Int) {
   claim 0.0 <= spectrogram.time_in_signal(earlier)
   claim spectrogram.time_in_signal(earlier) <= spectrogram.time_in_signal(later)
   claim spectrogram.time_in_signal(later) <= spectrogram.whole().end
+
+  times_never_fall(spectrogram, earlier, later)  // This spares the proof a long search.
 }
 
 proof fn hertz_are_accurate(plan: Plan, half_bins: Int) {

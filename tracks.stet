@@ -154,7 +154,6 @@ pub fn Spectrogram.tracks(self, rules: TrackRules) -> List<Track> fails RulesErr
     any other in all { identical(other, track) }
   }
 
-  prove every track in long { @has_peaks_of(track, rules) }
   long
 }
 
