@@ -29,7 +29,6 @@ None.
 - To a mute or a mask, a frame that's centered outside the signal lies at the nearest sample.
 - Tracks leave such a frame out, unless the next one inward doesn't reach that end of the signal with a weight of 0.00001. So a track can start or end up to half a frame outside the signal.
 - A region that's backward or has a NaN is refused. One that lies outside the signal mutes nothing.
-- A mute's time depends on the frames that it touches, and hardly at all on the signal's length.
 - A region's side that lies exactly halfway between two cells mutes both. The last bin reaches to exactly half the sample rate, even if the size is odd.
 - The first and last bins are never peaks. Other peaks within two bins of either end are reported, though a tone there merges with its mirror image.
 - A peak needn't stand well above its neighbors.

@@ -96,10 +96,11 @@ pub fn Spectrogram.tracks(self, rules: TrackRules) -> List<Track> fails RulesErr
   claim if succeeds {
     every track in result {
       match rules.following {
-        some(following) if following.leave_out_blended => any whole in @followed_tracks(
-          rules, following,
-        ) {
-          whole.keeps_course(following) and track.is_cut_from(whole, rules)
+        some(following) if following.leave_out_blended => {
+          followed = @followed_tracks(rules, following)
+          any whole in followed {
+            whole.keeps_course(following) and track.is_cut_from(whole, rules)
+          }
         }
         some(following) => track.keeps_course(following)
         none => track.is_clear()
@@ -118,9 +119,8 @@ pub fn Spectrogram.tracks(self, rules: TrackRules) -> List<Track> fails RulesErr
   }
 
   claim if succeeds and rules.following is some(following) and following.leave_out_blended {
-    if rules.min_peaks <= 1 {
-      holds_clear_peaks_of(result, @followed_tracks(rules, following))
-    }
+    followed = @followed_tracks(rules, following)
+    if rules.min_peaks <= 1 { holds_clear_peaks_of(result, followed) }
   }
 
   // A track is cut only where it would jump too far, and no part that's long enough is lost.
