@@ -101,6 +101,27 @@ test "three orders sweep through a hum, and leave four tracks" {
   expect spectrogram.tracks(unfollowed).size == 8
 }
 
+test "tones are followed through a crossing at an odd size, under a wider window" {
+  signal = List.filled_by(4 * 44_100, n => {
+    time = F64(n) / 44_100.0
+    (tau * (2000.0 + 250.0 * time) * time).sin() + 0.4 * (tau * 3001.0 * time).sin()
+  })
+
+  spectrogram = Plan(44_100.0, 2001, 500, :blackman).analyze(signal)
+  rules = TrackRules { ..unfollowed, max_jump: 300.0 }
+  expect sizes_of(spectrogram.tracks(rules)) == [353, 167, 166]
+
+  following = Following { ..settings, crossing_width: 6.0 }
+  tracks = spectrogram.tracks(TrackRules { ..rules, following })
+  expect sizes_of(tracks) == [353, 333]
+  expect tracks.map(track => track.blended().size) == [46, 26]
+  expect tracks[0].strongest().amplitude.is_near(0.996, 0.00996)
+  expect tracks[1].strongest().amplitude.is_near(0.4, 0.004)
+
+  without = Following { ..following, leave_out_blended: true }
+  expect sizes_of(spectrogram.tracks(TrackRules { ..rules, following: without })) == [307, 307]
+}
+
 test "the largest jump still limits a step over a crossing" {
   tracks = sweeping(8, run_up).tracks(TrackRules { ..followed(), max_jump: 20.0 })
   whole = (0.0, 7.984)
@@ -240,6 +261,34 @@ test "peaks that are left out don't count toward min_peaks" {
   expect spectrogram.tracks(TrackRules { ..clear_only, min_peaks: 172 }).size == 2
   expect spectrogram.tracks(TrackRules { ..clear_only, min_peaks: 173 }).size == 0
   expect spectrogram.tracks(TrackRules { ..followed(), min_peaks: 173 }).size == 2
+}
+
+test "a mask keeps the clear tracks, and a min_peaks under 1 is the same as 1" {
+  var spectrogram = sweeping(4, glide_and_hum)
+  for (glide, hum) in [(1.0, 0.403), (0.5, 0.202)] {
+    spectrogram.apply_mask(_ => glide)
+    tracks = spectrogram.tracks(clear_only)
+    expect sizes_of(tracks) == [172, 172]
+    expect_tone(tracks[0], to: 898.2, strongest: glide)
+    expect_tone(tracks[1], to: 700.0, strongest: hum)
+
+    all = spectrogram.tracks(TrackRules { ..clear_only, min_peaks: 1 })
+    for min_peaks in [0, -3] {
+      expect spectrogram.tracks(TrackRules { ..clear_only, min_peaks }) == all
+    }
+  }
+}
+
+test "with a long max_gap, a tone that has stopped still crosses another" {
+  (glide, hum) = (samples_of(8000, glide_and_hum[..1]), samples_of(32_000, glide_and_hum[1..]))
+  spectrogram =
+    Plan(8000.0, 512, 128).analyze(List.filled_by(32_000, n => hum[n] + (glide.get(n) else 0.0)))
+  expect sizes_of(spectrogram.tracks(clear_only)) == [64, 250]
+
+  tracks = spectrogram.tracks(TrackRules { ..clear_only, max_gap: 30 })
+  expect sizes_of(tracks) == [64, 168]
+  expect tracks[1].peaks.map(peak => peak.time).filter(time => 1.392 <= time <= 2.72)
+    == [1.392, 2.72]
 }
 
 test "a run-up keeps its four tracks with blended peaks left out" {

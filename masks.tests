@@ -115,6 +115,17 @@ test "a mask with a bad gain changes nothing" {
   expect spectrogram.frames == original.frames
 }
 
+test "a refused edit says what's wrong" {
+  var spectrogram = Plan(8000.0, 512, 128).analyze(List.filled(600, 0.0))
+  expect spectrogram.mute(Region { start: 2.0, end: 1.0 }) fails BadRegion(e)
+    and "{e}" == "a region needs start <= end and low <= high"
+  expect spectrogram.apply_mask(cell => if cell.frequency < 1000.0 {
+    1.0
+  } else {
+    2.0
+  }) fails BadGain(e) and "{e}" == "the gain for bin 64 of frame 0 isn't from 0 to 1"
+}
+
 test "a rebuilt signal keeps its offset until everything is muted" {
   signal = sensor(9.81, [100.0])
   var spectrogram = Plan(8000.0, 512, 128).analyze(signal)

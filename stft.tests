@@ -63,6 +63,17 @@ test "a bad sample is refused by its index" {
   expect Plan(1.0, 4, 1).analyze([0.0, 1.0, sample]) fails BadSample { index: 2 }
 }
 
+test "refusals say what's wrong, and the first fault is the one that's named" {
+  expect Plan(0.0, 0, 0) fails PlanError(e)
+    and "{e}" == "the sample rate must be finite and above 0"
+  expect Plan(8000.0, 0, 0) fails PlanError(e) and "{e}" == "the frame size must be at least 1"
+  expect Plan(8000.0, 512, 0) fails PlanError(e) and "{e}" == "the hop must be at least 1"
+  expect Plan(8000.0, 512, 512) fails PlanError(e)
+    and "{e}" == "sample 0 from the start of each frame would be lost, so use a shorter hop"
+  expect Plan(8000.0, 512, 128).analyze([0.0, 1.0, F64.nan(), F64.infinity()]) fails BadSample(e)
+    and "{e}" == "sample 2 isn't a number from -1e+250 to 1e+250"
+}
+
 test "every named window rebuilds signals that are empty, short or uneven" {
   window: Window = each(:rectangular, :sine, :hamming, :hann, :blackman, :blackman_harris)
   (size, hop) = each((2, 1), (16, 4), (15, 7), (22, 5))

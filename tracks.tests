@@ -94,6 +94,48 @@ test "rules that mean nothing are refused" {
   expect spectrogram.tracks(TrackRules { ..usual, max_gap: -1 }) fails :bad_max_gap
 }
 
+test "bad settings are refused in a fixed order" {
+  spectrogram = spectrogram_of([])
+  var following = Following { max_stray: -1.0, memory: 1, crossing_width: -1.0, max_crossing: -1 }
+  var rules = TrackRules { min_amplitude: -1.0, max_jump: -1.0, max_gap: -1, following }
+  expect spectrogram.tracks(rules) fails :bad_min_amplitude
+  rules.min_amplitude = 0.0
+  expect spectrogram.tracks(rules) fails :bad_max_jump
+  rules.max_jump = 0.0
+  expect spectrogram.tracks(rules) fails :bad_max_gap
+  rules.max_gap = 0
+  expect spectrogram.tracks(rules) fails :bad_max_stray
+  following.max_stray = 0.0
+  expect spectrogram.tracks(TrackRules { ..rules, following }) fails :bad_memory
+  following.memory = 2
+  expect spectrogram.tracks(TrackRules { ..rules, following }) fails :bad_crossing_width
+  following.crossing_width = 0.0
+  expect spectrogram.tracks(TrackRules { ..rules, following }) fails :bad_max_crossing
+  following.max_crossing = 0
+  expect spectrogram.tracks(TrackRules { ..rules, following }).is_empty()
+}
+
+// Each frame holds just the tone in its own bin, or silence for 0, so that frequencies tie exactly.
+fn melody(bins: [Int]) -> Spectrogram {
+  notes = bins.flat_map(bin => tone(32, 32.0, F64(bin), amplitude: F64(bin.sign())))
+  Plan(32.0, 32, 32, :rectangular).analyze(List.filled(16, 0.0) + notes)
+}
+
+// The order of the open tracks decides this, and the one that ends in bin 2 may change that order.
+test "of two tracks that paused at the very same frequency, the same one always goes on" {
+  (last, sizes) = each((10, [1, 1, 4]), (9, [1, 2, 3]))
+  rules = TrackRules { min_amplitude: 0.5, max_jump: 1.5, max_gap: 4 }
+  expect melody([2, 10, 12, 11, 10, 0, last]).tracks(rules).map(track => track.peaks.size) == sizes
+}
+
+test "and so it does when they're followed" {
+  // With a memory of 2, both tracks settle on a level course.
+  following = Following { max_stray: 5.0, memory: 2, crossing_width: 0.0, max_crossing: 0 }
+  rules = TrackRules { min_amplitude: 0.5, max_jump: 1.5, max_gap: 8, following }
+  tracks = melody([2, 10, 10, 12, 12, 11, 10, 10, 0, 0, 10]).tracks(rules)
+  expect tracks.map(track => track.peaks.size) == [1, 2, 6]
+}
+
 type Few = Int where 0 <= it <= 5
 
 test "in noise, each peak is in exactly one track, and every step is allowed" (
@@ -395,6 +437,55 @@ test "a flat top measures a tone" {
   peak = tracks[0].peaks[31]
   expect peak.time == 0.496
   expect peak.frequency.is_near(1003.0, 0.05) and peak.amplitude.is_near(1.0, 0.005)
+}
+
+fn expect_reading(track: Track, time: F64, frequency: F64, amplitude: F64) {
+  peak = track.peaks.first_where(peak => peak.time == time) else panic("it has a peak then")
+  expect peak.frequency.is_near(frequency, 0.5)
+  expect peak.amplitude.is_near(amplitude, 0.01 * amplitude)
+}
+
+const lasting = TrackRules { min_amplitude: 0.05, max_jump: 150.0, max_gap: 2, min_peaks: 10 }
+
+test "under Hamming, a steady tone has faint false tracks beside it" {
+  signal = four_seconds_of(1007.0).map(sample => 10.0 * sample)
+  tracks = analyze_sensor(signal, :hamming).tracks(lasting)
+  expect tracks.map(track => track.peaks.size) == [250, 249, 249]
+  expect_reading(tracks[0], time: 2.0, frequency: 1007.0, amplitude: 10.0)
+  expect_reading(tracks[1], time: 2.0, frequency: 934.7, amplitude: 0.0717)
+  expect_reading(tracks[2], time: 2.0, frequency: 1079.2, amplitude: 0.0756)
+
+  under_hann = analyze_sensor(signal).tracks(lasting)
+  expect under_hann.map(track => track.peaks.size) == [250]
+  expect_reading(under_hann[0], time: 2.0, frequency: 1007.0, amplitude: 10.0)
+}
+
+test "a fast glide reads too weak" {
+  (slope, frequency, amplitude) = each((2000.0, 1800.0, 0.702), (600.0, 680.0, 0.97))
+  signal = List.filled_by(12_000, n => {
+    time = F64(n) / 8000.0
+    (tau * (200.0 + slope * time / 2.0) * time).sin()
+  })
+
+  tracks = analyze_sensor(signal).tracks(lasting)
+  expect tracks.map(track => track.peaks.size) == [94]
+  expect_reading(tracks[0], time: 0.8, frequency: frequency, amplitude: amplitude)
+}
+
+test "a mute that's narrower than a tone hides its track, but leaves half of it in the signal" {
+  var spectrogram = analyze_sensor(four_seconds_of(1007.0))
+  spectrogram.mute(Region { low: 1005.0, high: 1007.5 })
+  expect spectrogram.tracks(lasting).is_empty()
+  tracks = analyze_sensor(spectrogram.rebuild()).tracks(lasting)
+  expect tracks.map(track => track.peaks.size) == [250]
+  expect_reading(tracks[0], time: 2.0, frequency: 1007.0, amplitude: 0.487)
+}
+
+test "a mute that's wider than a tone takes it out of the signal too" {
+  var spectrogram = analyze_sensor(four_seconds_of(1007.0))
+  spectrogram.mute(Region { low: 950.0, high: 1060.0 })
+  expect spectrogram.tracks(lasting).is_empty()
+  expect analyze_sensor(spectrogram.rebuild()).tracks(lasting).is_empty()
 }
 
 test "a beep at the very end has a track, even if frames don't overlap" {
