@@ -1,8 +1,8 @@
-// Links peaks into tracks by where each track is heading, which carries it through a crossing.
+// Follows where each track is heading, which carries it through a crossing.
 
 part of stft
 
-import ./src/bidding { Bidder, Limits, pair_on_course }
+import ./src/bidding { Bidder }
 import ./src/course { Course, Point, line_of }
 import ./src/crossings { Heading, find_crossings }
 
@@ -29,226 +29,53 @@ fn Following.check(self) fails RulesError {
   if @max_crossing < 0 { fail :bad_max_crossing }
 }
 
-// A track that hasn't ended, and the frames that it has been excused since its last peak.
-type Follower { track: Track, course: Course, excused: Int = 0 }
-  claim identical(@course.points, clear_points(@track.peaks))
-
-fn Follower.new(peak: Peak, memory: Int) -> Follower {
-  proved require not peak.is_blended
-
-  claim identical(result.track.peaks, [peak])
-    and result.course.memory == memory
-    and result.excused == 0
-
-  Follower { track: Track { peaks: [peak] }, course: Course(peak.point(), memory) }
-}
-
 fn Peak.point(self) -> Point { Point { frame: F64(@frame), frequency: @frequency } }
 
-fn Follower.add(edit self, peak: Peak, is_blended: Bool) {
-  claim identical(@track.peaks, old @track.peaks + [Peak { ..peak, is_blended }])
-  claim @course.memory == old @course.memory and @excused == 0
+fn OpenTrack.bidder(self, frame: Int) -> Bidder {
+  proved require @course is not none
 
-  @track.peaks.push(Peak { ..peak, is_blended })
-  if not is_blended { @course.add(peak.point()) }
-  @excused = 0
+  course = @course else panic("a followed track has a course")
+  Bidder {
+    course: course.line.at(F64(frame)),
+    last: @last_frequency,
+    is_settled: course.is_settled(),
+    is_paused: @is_paused(frame),
+  }
 }
 
-fn Follower.bidder(self, frame: Int) -> Bidder {
-  Bidder {
-    course: @course.line.at(F64(frame)),
-    last: @track.last().frequency,
-    is_settled: @course.is_settled(),
-    is_paused: @track.last().frame < frame - 1,
+// Marks the tracks that are crossing in this frame, and excuses it in case they miss it. A track
+// that takes a peak starts its count again.
+fn mark_crossings(edit open: List<OpenTrack>, frame: Int, following: Following, bin_width: F64) {
+  claim identical(tracks_of(open), tracks_of(old open))
+  claim open.size == (old open).size and every index, one in open {
+    before = (old open)[index]
+    identical(one.track, before.track)
+      and identical(one.course, before.course)
+      and before.excused <= one.excused <= max(before.excused, following.max_crossing)
+  }
+
+  width = following.crossing_width * bin_width
+  reach = F64(following.max_crossing) / 2.0
+  is_crossing = find_crossings(open.map(one => one.heading(frame)), width, reach)
+  for index, edit one in open {
+    one.is_crossing = is_crossing[index]
+    if one.is_crossing and one.excused < following.max_crossing { one.excused += 1 }
   }
 }
 
 // Only a settled track can cross another.
-fn Follower.heading(self, frame: Int) -> Heading? {
-  if not @course.is_settled() { return none }
-  Heading { frequency: @course.line.at(F64(frame)), slope: @course.line.slope }
-}
-
-fn Follower.can_reach(self, frame: Int, rules: TrackRules) -> Bool {
-  frame - @track.last().frame - 1 - @excused <= rules.max_gap
-}
-
-// Returns the tracks of any length, in no particular order.
-fn Spectrogram.followed_tracks(self, rules: TrackRules, following: Following) -> List<Track> {
-  proved require @plan.measures_tones and rules.max_gap >= 0
-  proved require identical(rules.following, some(following)) and following.is_valid()
-
-  claim every track in result {
-    track.is_followed(rules, following) and @has_peaks_of(track, rules)
-  }
-
-  claim @is_covered_by(result, rules)
-  claim every frame: Int {
-    every bin: Int { times_used(result, frame, bin) <= 1 }
-  }
-
-  width = following.crossing_width * @plan.bin_width()
-  reach = F64(following.max_crossing) / 2.0
-  var open = List<Follower>(), ended = List<Track>()
-  for frame in 0..@frames.size {
-    invariant every follower in open {
-      follower.is_sound(rules, following) and follower.is_open(frame, rules)
-    }
-
-    invariant every track in ended { track.is_followed(rules, following) }
-    invariant every follower in open { @has_peaks_of(follower.track, rules) }
-    invariant every track in ended { @has_peaks_of(track, rules) }
-    invariant every other: Int {
-      every bin: Int {
-        times_held(open, other, bin) + times_used(ended, other, bin)
-          <= if other < frame { 1 } else { 0 }
-      }
-    }
-
-    invariant every peak: Peak {
-      if peak.frame < frame and @has_peak(peak, rules) {
-        times_held(open, peak.frame, peak.bin) + times_used(ended, peak.frame, peak.bin) >= 1
-      }
-    }
-
-    is_crossing = find_crossings(open.map(follower => follower.heading(frame)), width, reach)
-    follow(edit open, @peaks_to_link(frame, rules), frame, is_crossing, rules, following)
-    prove every follower in open { @has_peaks_of(follower.track, rules) }
-    excuse(edit open, frame, is_crossing, following.max_crossing)
-    end_lost_followers(edit open, edit ended, frame + 1, rules)
-  }
-
-  ended + tracks_of(open)
-}
-
-fn tracks_of(take open: List<Follower>) -> List<Track> {
-  claim identical(result, (old open).map(follower => follower.track))
-
-  var tracks = List<Track>()
-  for follower in take open { tracks.push(follower.track) }
-  tracks
-}
-
-// Adds each of a frame's peaks to an open track, or starts a new track with it.
-fn follow(
-  edit open: List<Follower>,
-  peaks: [Peak],
-  frame: Int,
-  is_crossing: [Bool],
-  rules: TrackRules,
-  following: Following,
-) {
-  proved require identical(rules.following, some(following)) and following.is_valid()
-  proved require every follower in open {
-    follower.is_sound(rules, following) and follower.is_open(frame, rules)
-  }
-
-  proved require every peak in peaks { peak.frame == frame and not peak.is_blended }
-
-  claim every follower in open {
-    follower.is_sound(rules, following) and follower.track.last().frame <= frame
-  }
-
-  claim every other: Int {
-    every bin: Int {
-      times_held(open, other, bin) == times_held(old open, other, bin) + count_at(peaks, other, bin)
-    }
-  }
-
-  claim every follower in open {
-    every peak in follower.track.peaks {
-      is_among(peak.unblended(), peaks)
-        or any earlier in old open { is_among(peak, earlier.track.peaks) }
-    }
-  }
-
-  limits = Limits { max_stray: following.max_stray, max_jump: rules.max_jump }
-  bidders = open.map(follower => follower.bidder(frame))
-  chosen = pair_on_course(bidders, peaks.map(peak => peak.frequency), limits)
-  for at, peak in peaks {
-    // A track is chosen only once, so it's still as it was when it bid.
-    invariant open.size >= (old open).size
-    invariant every later in at..peaks.size {
-      if chosen[later] is some(index) { identical(open[index], (old open)[index]) }
-    }
-
-    invariant every follower in open {
-      follower.is_sound(rules, following) and follower.track.last().frame <= frame
-    }
-
-    invariant every other: Int {
-      every bin: Int {
-        times_held(open, other, bin)
-          == times_held(old open, other, bin) + count_at(peaks[..at], other, bin)
-      }
-    }
-
-    match chosen[at] {
-      some(index) => {
-        spec before = open[index]
-        open[index].add(peak, is_blended: is_crossing[index])
-        proof allowed_step_is_sound(before, open[index], peak, rules, following)
-      }
-      none => open.push(Follower(peak, following.memory))
-    }
-  }
-}
-
-// Excuses this frame for the tracks that missed it while crossing.
-fn excuse(edit open: List<Follower>, frame: Int, is_crossing: [Bool], max_crossing: Int) {
-  claim open.size == (old open).size and every index, follower in open {
-    before = (old open)[index]
-    identical(follower.track, before.track)
-      and identical(follower.course, before.course)
-      and follower.excused <= max(before.excused, max_crossing)
-  }
-
-  for index in 0..is_crossing.size {
-    edit follower = open[index]
-    if is_crossing[index]
-        and follower.track.last().frame < frame
-        and follower.excused < max_crossing {
-      follower.excused += 1
-    }
-  }
-}
-
-// Moves the tracks that can't reach the next frame to `ended`. Noise keeps many tracks open, so
-// this doesn't move the rest to keep them in order.
-fn end_lost_followers(
-  edit open: List<Follower>,
-  edit ended: List<Track>,
-  next_frame: Int,
-  rules: TrackRules,
-) {
-  claim every follower in open {
-    follower.can_reach(next_frame, rules)
-      and any earlier in old open { identical(earlier, follower) }
-  }
-
-  claim every track in ended {
-    (any earlier in old ended { identical(earlier, track) })
-      or any earlier in old open { identical(earlier.track, track) }
-  }
-
-  claim every frame: Int {
-    every bin: Int {
-      times_held(open, frame, bin) + times_used(ended, frame, bin)
-        == times_held(old open, frame, bin) + times_used(old ended, frame, bin)
-    }
-  }
-
-  for index in reverse 0..open.size {
-    if not open[index].can_reach(next_frame, rules) { ended.push(open.swap_remove(index).track) }
-  }
+fn OpenTrack.heading(self, frame: Int) -> Heading? {
+  course = try @course
+  if not course.is_settled() { return none }
+  Heading { frequency: course.line.at(F64(frame)), slope: course.line.slope }
 }
 
 // Returns the followed tracks without their blended peaks, in no particular order.
 fn Spectrogram.clear_tracks(self, rules: TrackRules, following: Following) -> List<Track> {
-  proved require @plan.measures_tones and rules.max_gap >= 0
-  proved require identical(rules.following, some(following)) and following.is_valid()
+  proved require @plan.measures_tones and rules.are_valid()
+  proved require identical(rules.following, some(following))
 
-  spec followed = @followed_tracks(rules, following)
+  spec followed = @linked_tracks(rules)
   claim every part in result { part.is_clear_part(rules) and @has_peaks_of(part, rules) }
   claim every frame: Int {
     every bin: Int { times_used(result, frame, bin) <= 1 }
@@ -265,7 +92,7 @@ fn Spectrogram.clear_tracks(self, rules: TrackRules, following: Following) -> Li
     holds_runs_of(result, clear_peaks(track.peaks), rules.max_jump, 1)
   }
 
-  without_blended(@followed_tracks(rules, following), rules)
+  without_blended(@linked_tracks(rules), rules)
 }
 
 fn without_blended(take tracks: List<Track>, rules: TrackRules) -> List<Track> {
@@ -439,52 +266,6 @@ pub spec fn Track.is_cut_from(self, whole: Track, rules: TrackRules) -> Bool {
 
 spec fn Track.is_clear_part(self, rules: TrackRules) -> Bool {
   @is_clear() and steps_within(@peaks, rules.max_jump)
-}
-
-spec fn Track.is_followed(self, rules: TrackRules, following: Following) -> Bool {
-  @obeys(rules) and @keeps_course(following)
-}
-
-spec fn Follower.is_sound(self, rules: TrackRules, following: Following) -> Bool {
-  @track.is_followed(rules, following)
-    and @course.memory == following.memory
-    and @excused <= following.max_crossing
-}
-
-spec fn Follower.is_open(self, frame: Int, rules: TrackRules) -> Bool {
-  0 <= frame - @track.last().frame - 1 <= rules.max_gap + @excused
-}
-
-// How often the peak in this frame and bin appears, over all the open tracks.
-spec fn times_held(open: [Follower], frame: Int, bin: Int) -> Int {
-  open.sum(follower => count_at(follower.track.peaks, frame, bin))
-}
-
-proof fn allowed_step_is_sound(
-  before: Follower,
-  after: Follower,
-  peak: Peak,
-  rules: TrackRules,
-  following: Following,
-) {
-  require identical(rules.following, some(following)) and following.is_valid()
-  require before.is_sound(rules, following) and before.is_open(peak.frame, rules)
-  require (peak.frequency - before.course.line.at(F64(peak.frame))).abs() <= following.max_stray
-  require (peak.frequency - before.track.last().frequency).abs() <= rules.max_jump
-  require identical(
-    after.track.peaks,
-    before.track.peaks + [Peak { ..peak, is_blended: after.track.last().is_blended }],
-  )
-  require after.course.memory == following.memory and after.excused == 0
-
-  claim after.is_sound(rules, following)
-
-  prove every at in 0..=before.track.peaks.size {
-    identical(after.track.peaks[..at], before.track.peaks[..at])
-  }
-
-  prove after.track.obeys(rules)
-  prove after.track.keeps_course(following)
 }
 
 proof fn clear_peaks_are_kept_in_order(peaks: [Peak], max_jump: F64) {

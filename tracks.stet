@@ -1,8 +1,6 @@
-// Links peaks into tracks that follow each tone from frame to frame.
+// Tracks that follow each tone from frame to frame, and the rules that they keep.
 
 part of stft
-
-import ./src/pairing { End, pair_closest }
 
 pub data TrackRules {
   min_amplitude: F64,  // Weaker peaks are ignored.
@@ -63,12 +61,7 @@ pub fn Track.lifetime(self) -> F64 { @last().time - @first().time }
 // Follows the tones from the signal's first sample to its last. Tracks come in the order that they
 // start, and from low to high if they start together.
 pub fn Spectrogram.tracks(self, rules: TrackRules) -> List<Track> fails RulesError | UnfitWindow {
-  claim succeeds
-    == (rules.min_amplitude >= 0.0
-      and rules.max_jump >= 0.0
-      and rules.max_gap >= 0
-      and (if rules.following is some(following) { following.is_valid() })
-      and @plan.measures_tones)
+  claim succeeds == (rules.are_valid() and @plan.measures_tones)
   claim if succeeds {
     every track in result {
       steps_within(track.peaks, rules.max_jump) and track.peaks.size >= rules.min_peaks
@@ -97,7 +90,7 @@ pub fn Spectrogram.tracks(self, rules: TrackRules) -> List<Track> fails RulesErr
     every track in result {
       match rules.following {
         some(following) if following.leave_out_blended => {
-          followed = @followed_tracks(rules, following)
+          followed = @linked_tracks(rules)
           any whole in followed {
             whole.keeps_course(following) and track.is_cut_from(whole, rules)
           }
@@ -119,13 +112,13 @@ pub fn Spectrogram.tracks(self, rules: TrackRules) -> List<Track> fails RulesErr
   }
 
   claim if succeeds and rules.following is some(following) and following.leave_out_blended {
-    followed = @followed_tracks(rules, following)
+    followed = @linked_tracks(rules)
     if rules.min_peaks <= 1 { holds_clear_peaks_of(result, followed) }
   }
 
   // A track is cut only where it would jump too far, and no part that's long enough is lost.
   claim if succeeds and rules.following is some(following) and following.leave_out_blended {
-    every track in @followed_tracks(rules, following) {
+    every track in @linked_tracks(rules) {
       holds_runs_of(result, clear_peaks(track.peaks), rules.max_jump, rules.min_peaks)
     }
   }
@@ -159,93 +152,12 @@ pub fn Spectrogram.tracks(self, rules: TrackRules) -> List<Track> fails RulesErr
 
 // Returns the tracks of any length, in no particular order.
 fn Spectrogram.all_tracks(self, rules: TrackRules) -> List<Track> {
-  proved require @plan.measures_tones and rules.max_gap >= 0
-  proved require if rules.following is some(following) { following.is_valid() }
+  proved require @plan.measures_tones and rules.are_valid()
 
   match rules.following {
     some(following) if following.leave_out_blended => @clear_tracks(rules, following)
-    some(following) => @followed_tracks(rules, following)
-    none => @nearest_tracks(rules)
+    else => @linked_tracks(rules)
   }
-}
-
-// Each track takes the peak that's nearest to its last one.
-fn Spectrogram.nearest_tracks(self, rules: TrackRules) -> List<Track> {
-  require rules.max_gap >= 0
-  proved require @plan.measures_tones and rules.following is none
-
-  claim every track in result {
-    track.obeys(rules) and @has_peaks_of(track, rules) and track.is_clear()
-  }
-
-  claim @is_covered_by(result, rules)
-  claim every frame: Int {
-    every bin: Int { times_used(result, frame, bin) <= 1 }
-  }
-
-  var open = List<Track>(), ended = List<Track>()
-  for frame in 0..@frames.size {
-    // An open track can still take a peak in this frame.
-    invariant every track in open { track.obeys(rules) and track.can_reach(frame, rules) }
-    invariant every track in ended { track.obeys(rules) }
-    invariant every other: Int {
-      every bin: Int {
-        times_used(open, other, bin) + times_used(ended, other, bin)
-          <= if other < frame { 1 } else { 0 }
-      }
-    }
-
-    invariant every track in open { @has_peaks_of(track, rules) and track.is_clear() }
-    invariant every track in ended { @has_peaks_of(track, rules) and track.is_clear() }
-    invariant every peak: Peak {
-      if peak.frame < frame and @has_peak(peak, rules) {
-        times_used(open, peak.frame, peak.bin) + times_used(ended, peak.frame, peak.bin) >= 1
-      }
-    }
-
-    peaks = @peaks_to_link(frame, rules)
-    link(edit open, peaks, frame, rules)
-    prove every peak in peaks { identical(peak.unblended(), peak) }
-    prove every track in open { track.is_clear() }
-    prove every track in open { @has_peaks_of(track, rules) }
-    open = end_lost_tracks(open, edit ended, frame + 1, rules)
-  }
-
-  ended + open
-}
-
-fn Spectrogram.peaks_to_link(self, frame: Int, rules: TrackRules) -> List<Peak> {
-  require 0 <= frame < @frames.size
-  proved require @plan.measures_tones
-
-  claim every peak in result {
-    peak.frame == frame and not peak.is_blended and @has_peak(peak, rules)
-  }
-
-  claim every peak: Peak {
-    if peak.frame == frame and @has_peak(peak, rules) { count_at(result, frame, peak.bin) >= 1 }
-  }
-
-  claim every other: Int {
-    every bin: Int {
-      count_at(result, other, bin) <= if other == frame { 1 } else { 0 }
-    }
-  }
-
-  if @is_tracked(frame) { @find_peaks(frame, rules.min_amplitude) } else { [] }
-}
-
-// A frame that's centered outside the signal only counts if the next one inward misses that end.
-fn Spectrogram.is_tracked(self, frame: Int) -> Bool {
-  require 0 <= frame < @frames.size
-
-  claim if @is_centered_on_signal(frame) { result }
-
-  (framing, reach) = (@plan.framing, @plan.reach)
-  if framing.center(frame) < 0 { return framing.start(frame + 1) + reach.first > 0 }
-
-  framing.center(frame) < @signal_length
-    or framing.start(frame - 1) + reach.last < @signal_length - 1
 }
 
 fn long_tracks_in_order(take tracks: List<Track>, min_peaks: Int) -> List<Track> {
@@ -270,101 +182,19 @@ fn long_tracks_in_order(take tracks: List<Track>, min_peaks: Int) -> List<Track>
   tracks
 }
 
-// Adds each of a frame's peaks to an open track, or starts a new track with it.
-fn link(edit open: List<Track>, peaks: [Peak], frame: Int, rules: TrackRules) {
-  proved require rules.following is none
-  proved require every track in open { track.obeys(rules) and track.can_reach(frame, rules) }
-  proved require every peak in peaks { peak.frame == frame and not peak.is_blended }
-
-  claim every track in open { track.obeys(rules) }
-  claim every other: Int {
-    every bin: Int {
-      times_used(open, other, bin) == times_used(old open, other, bin) + count_at(peaks, other, bin)
-    }
-  }
-
-  claim every track in open {
-    every peak in track.peaks {
-      is_among(peak, peaks) or any earlier in old open { is_among(peak, earlier.peaks) }
-    }
-  }
-
-  ends = open.map(track => End {
-    frequency: track.last().frequency,
-    is_paused: track.last().frame < frame - 1,
-  })
-
-  chosen = pair_closest(ends, peaks.map(peak => peak.frequency), rules.max_jump)
-  for at, peak in peaks {
-    // A track is chosen only once, so it still ends where its jump was measured from.
-    invariant every later in at..peaks.size {
-      if chosen[later] is some(index) { identical(open[index], (old open)[index]) }
-    }
-
-    invariant every other: Int {
-      every bin: Int {
-        times_used(open, other, bin)
-          == times_used(old open, other, bin) + count_at(peaks[..at], other, bin)
-      }
-    }
-
-    match chosen[at] {
-      some(index) => open[index].peaks.push(peak)
-      none => open.push(Track { peaks: [peak] })
-    }
-  }
+pub spec fn TrackRules.are_valid(self) -> Bool {
+  @min_amplitude >= 0.0
+    and @max_jump >= 0.0
+    and @max_gap >= 0
+    and if @following is some(following) { following.is_valid() }
 }
 
-// Moves the tracks that can't reach the next frame to `ended`, and returns the rest.
-fn end_lost_tracks(
-  take open: List<Track>,
-  edit ended: List<Track>,
-  next_frame: Int,
-  rules: TrackRules,
-) -> List<Track> {
-  proved require every track in open + ended { track.obeys(rules) }
-
-  claim every track in result { track.obeys(rules) and track.can_reach(next_frame, rules) }
-  claim every track in ended { track.obeys(rules) }
-  claim every track in result {
-    any earlier in old open { identical(earlier, track) }
-  }
-
-  claim every track in ended {
-    any earlier in old open + old ended { identical(earlier, track) }
-  }
-
-  claim every frame: Int {
-    every bin: Int {
-      times_used(result, frame, bin) + times_used(ended, frame, bin)
-        == times_used(old open, frame, bin) + times_used(old ended, frame, bin)
-    }
-  }
-
-  var still_open = List<Track>()
-  for at, track in take open {
-    invariant every frame: Int {
-      every bin: Int {
-        times_used(still_open, frame, bin) + times_used(ended, frame, bin)
-          == times_used((old open)[..at], frame, bin) + times_used(old ended, frame, bin)
-      }
-    }
-
-    if track.can_reach(next_frame, rules) { still_open.push(track) } else { ended.push(track) }
-  }
-
-  still_open
-}
-
-fn Track.can_reach(self, frame: Int, rules: TrackRules) -> Bool {
-  0 <= frame - @last().frame - 1 <= rules.max_gap
-}
-
-// Each step goes forward in time, and neither jumps nor skips more than the rules allow.
+// The rules for a track as it's linked, before any blended peaks are left out.
 pub spec fn Track.obeys(self, rules: TrackRules) -> Bool {
-  every at in 1..@peaks.size {
-    (@peaks[at].frequency - @peaks[at - 1].frequency).abs() <= rules.max_jump
-      and 1 <= @peaks[at].frame - @peaks[at - 1].frame <= rules.max_gap + rules.most_excused() + 1
+  steps_within(@peaks, rules.max_jump) and match rules.following {
+    some(following) =>
+      @skips_at_most(rules.max_gap + following.max_crossing) and @keeps_course(following)
+    none => @skips_at_most(rules.max_gap) and @is_clear()
   }
 }
 
@@ -380,8 +210,8 @@ pub spec fn TrackRules.leaves_out_blended(self) -> Bool {
   @following is some(following) and following.leave_out_blended
 }
 
-pub spec fn TrackRules.most_excused(self) -> Int {
-  if @following is some(following) { following.max_crossing } else { 0 }
+pub spec fn Track.skips_at_most(self, frames: Int) -> Bool {
+  every at in 1..@peaks.size { @peaks[at].frame - @peaks[at - 1].frame - 1 <= frames }
 }
 
 pub spec fn Track.is_clear(self) -> Bool {
@@ -429,6 +259,13 @@ pub spec fn is_in_order(tracks: [Track]) -> Bool {
   every at in 1..tracks.size {
     (before, after) = (tracks[at - 1].peaks[0], tracks[at].peaks[0])
     (before.frame, before.bin) <= (after.frame, after.bin)
+  }
+}
+
+// No peak is in two tracks, or twice in one.
+pub spec fn share_no_peak(tracks: [Track]) -> Bool {
+  every frame: Int {
+    every bin: Int { times_used(tracks, frame, bin) <= 1 }
   }
 }
 

@@ -3,6 +3,10 @@
 // A jump is measured from a track's last peak and a stray from its course, so the best pair needn't
 // be neighbors, as pairing.stet assumes. Instead each track bids for its best free peak, and bids
 // again if a better bid takes that one.
+//
+// This can't stand in for pairing.stet either, even with each course at its last peak. Of two
+// tracks at the same frequency it always prefers the first, so some tracks would be linked
+// differently.
 
 // Where a track's course lies in this frame, and the frequency of its last peak.
 pub data Bidder { course: F64, last: F64, is_settled: Bool = false, is_paused: Bool = false }
