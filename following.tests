@@ -372,8 +372,8 @@ test "the part after a cut stays whole, though it would stray from a course of i
     }),
   }
 
-  expect sizes_of(track.clear_parts(clear_only)) == [5]
-  expect sizes_of(track.clear_parts(TrackRules { ..clear_only, max_jump: 50.0 })) == [3, 2]
+  expect sizes_of(track.clear_parts(max_jump: 150.0)) == [5]
+  expect sizes_of(track.clear_parts(max_jump: 50.0)) == [3, 2]
 }
 
 // The settings that the README advises for close tones, at any hop.

@@ -52,8 +52,7 @@ fn OpenTrack.can_reach(self, frame: Int, rules: TrackRules) -> Bool {
 fn Spectrogram.linked_tracks(self, rules: TrackRules) -> List<Track> {
   proved require @plan.measures_tones and rules.are_valid()
 
-  claim every track in result { track.obeys(rules) and @has_peaks_of(track, rules) }
-  claim @is_covered_by(result, rules) and share_no_peak(result)
+  claim @is_linked_into(result, rules)
 
   var open = List<OpenTrack>(), ended = List<Track>()
   for frame in 0..@frames.size {

@@ -4,7 +4,7 @@
 
 pub module
 
-part extent_laws, following, linking, masks, peak_laws, peaks, tracks
+part clear_parts, extent_laws, following, linking, masks, peak_laws, peaks, tracks
 
 import math
 import ./src/complex

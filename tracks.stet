@@ -34,6 +34,15 @@ RulesError is Shown {
   }
 }
 
+fn TrackRules.check(self) fails RulesError {
+  claim succeeds == @are_valid()
+
+  if not (@min_amplitude >= 0.0) { fail :bad_min_amplitude }
+  if not (@max_jump >= 0.0) { fail :bad_max_jump }
+  if @max_gap < 0 { fail :bad_max_gap }
+  if @following is some(following) { following.check() }
+}
+
 // One tone's peaks, in order of time.
 pub type Track { pub readonly peaks: List<Peak> } where peaks.size >= 1
   claim not @peaks[0].is_blended
@@ -62,80 +71,38 @@ pub fn Track.lifetime(self) -> F64 { @last().time - @first().time }
 // start, and from low to high if they start together.
 pub fn Spectrogram.tracks(self, rules: TrackRules) -> List<Track> fails RulesError | UnfitWindow {
   claim succeeds == (rules.are_valid() and @plan.measures_tones)
+  claim if succeeds { share_no_peak(result) and is_in_order(result) }
   claim if succeeds {
     every track in result {
-      steps_within(track.peaks, rules.max_jump) and track.peaks.size >= rules.min_peaks
+      @has_peaks_of(track, rules)
+        and steps_within(track.peaks, rules.max_jump)
+        and track.never_runs_backward()
+        and track.peaks.size >= rules.min_peaks
     }
   }
 
-  // Blended peaks that are left out can leave a hole of any length.
+  // Gaps and courses go by the whole track as it was linked, so leaving blended peaks out can make
+  // a hole of any length, and a cut doesn't restart the course.
   claim if succeeds {
-    every track in result {
-      if rules.leaves_out_blended() { track.is_clear() } else { track.obeys(rules) }
-    }
-  }
-
-  claim if succeeds {
-    every frame: Int {
-      every bin: Int { times_used(result, frame, bin) <= 1 }
-    }
-  }
-
-  claim if succeeds {
-    every track in result { track.never_runs_backward() }
-  }
-
-  // A cut doesn't restart the course, which is that of the whole track as it was followed.
-  claim if succeeds {
-    every track in result {
-      match rules.following {
-        some(following) if following.leave_out_blended => {
-          followed = @linked_tracks(rules)
-          any whole in followed {
-            whole.keeps_course(following) and track.is_cut_from(whole, rules)
-          }
-        }
-        some(following) => track.keeps_course(following)
-        none => track.is_clear()
+    linked = @linked_tracks(rules)
+    @is_linked_into(linked, rules)
+      and if rules.leaves_out_blended() {
+        are_clear_parts_of(result, linked, rules.max_jump, rules.min_peaks)
+      } else {
+        is_permutation(result, linked.filter(track => track.peaks.size >= rules.min_peaks))
       }
-    }
   }
 
-  // No peak is made up, or altered but for being marked as blended.
-  claim if succeeds {
-    every track in result { @has_peaks_of(track, rules) }
-  }
-
-  // No peak is left out, unless its track is too short, or it's blended and the rules say so.
-  claim if succeeds and rules.min_peaks <= 1 and not rules.leaves_out_blended() {
-    @is_covered_by(result, rules)
-  }
-
-  claim if succeeds and rules.following is some(following) and following.leave_out_blended {
-    followed = @linked_tracks(rules)
-    if rules.min_peaks <= 1 { holds_clear_peaks_of(result, followed) }
-  }
-
-  // A track is cut only where it would jump too far, and no part that's long enough is lost.
-  claim if succeeds and rules.following is some(following) and following.leave_out_blended {
-    every track in @linked_tracks(rules) {
-      holds_runs_of(result, clear_peaks(track.peaks), rules.max_jump, rules.min_peaks)
-    }
-  }
-
-  claim if succeeds {
-    is_permutation(result, @all_tracks(rules).filter(track => track.peaks.size >= rules.min_peaks))
-  }
-
-  claim if succeeds { is_in_order(result) }
-
-  if not (rules.min_amplitude >= 0.0) { fail RulesError.bad_min_amplitude }
-  if not (rules.max_jump >= 0.0) { fail RulesError.bad_max_jump }
-  if rules.max_gap < 0 { fail RulesError.bad_max_gap }
-  if rules.following is some(following) { following.check() }
+  rules.check()
   if not @plan.measures_tones { fail UnfitWindow {} }
 
-  tracks = @all_tracks(rules)
+  var tracks = @linked_tracks(rules)
+  if rules.following is some(following) and following.leave_out_blended {
+    spec linked = tracks
+    tracks = without_blended(tracks, rules.max_jump)
+    proof parts_make_up_no_peak(self, tracks, linked, rules)
+  }
+
   prove every track in tracks { @has_peaks_of(track, rules) }
   prove every track in tracks { track.never_runs_backward() } by {
     times_follow_frames(self, track, rules)
@@ -150,16 +117,6 @@ pub fn Spectrogram.tracks(self, rules: TrackRules) -> List<Track> fails RulesErr
   long
 }
 
-// Returns the tracks of any length, in no particular order.
-fn Spectrogram.all_tracks(self, rules: TrackRules) -> List<Track> {
-  proved require @plan.measures_tones and rules.are_valid()
-
-  match rules.following {
-    some(following) if following.leave_out_blended => @clear_tracks(rules, following)
-    else => @linked_tracks(rules)
-  }
-}
-
 fn long_tracks_in_order(take tracks: List<Track>, min_peaks: Int) -> List<Track> {
   claim every frame: Int {
     every bin: Int {
@@ -169,13 +126,6 @@ fn long_tracks_in_order(take tracks: List<Track>, min_peaks: Int) -> List<Track>
 
   claim is_permutation(result, (old tracks).filter(track => track.peaks.size >= min_peaks))
   claim is_in_order(result)
-  claim if min_peaks <= 1 {
-    every frame: Int {
-      every bin: Int {
-        times_used(result, frame, bin) == times_used(old tracks, frame, bin)
-      }
-    }
-  }
 
   tracks.retain(track => track.peaks.size >= min_peaks)
   tracks.sort_by(track => (track.first().frame, track.first().bin))
@@ -239,11 +189,19 @@ pub spec fn Spectrogram.has_peak(self, peak: Peak, rules: TrackRules) -> Bool {
     and is_among(peak, @find_peaks(peak.frame, rules.min_amplitude))
 }
 
+// No peak is made up, or altered but for being marked as blended.
 pub spec fn Spectrogram.has_peaks_of(self, track: Track, rules: TrackRules) -> Bool {
   every peak in track.peaks { @has_peak(peak.unblended(), rules) }
 }
 
 spec fn Peak.unblended(self) -> Peak { Peak { ..self, is_blended: false } }
+
+// Each peak is in exactly one of the tracks, and they all obey the rules and hold nothing else.
+pub spec fn Spectrogram.is_linked_into(self, tracks: [Track], rules: TrackRules) -> Bool {
+  (every track in tracks { track.obeys(rules) and @has_peaks_of(track, rules) })
+    and @is_covered_by(tracks, rules)
+    and share_no_peak(tracks)
+}
 
 pub spec fn Spectrogram.is_covered_by(self, tracks: [Track], rules: TrackRules) -> Bool {
   every peak: Peak {
