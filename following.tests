@@ -1,25 +1,8 @@
-import math { tau }
 import ./src/course { Line }
-import ./src/models { cosines, noise, slow_line }
+import ./src/models { Sine, cosines, noise, recording, slow_line }
 
-// A tone of `amplitude` that starts at `from` hertz, and gains `slope` hertz a second.
-data Sweep { amplitude: F64, from: F64, slope: F64 = 0.0 }
-
-fn sweeping(seconds: Int, sweeps: [Sweep]) -> Spectrogram {
-  Plan(8000.0, 512, 128).analyze(samples_of(8000 * seconds, sweeps))
-}
-
-fn samples_of(length: Size, sweeps: [Sweep]) -> List<F64> {
-  List.filled_by(length, n => {
-    time = F64(n) / 8000.0
-    var sample = 0.0
-    for sweep in sweeps {
-      sample += sweep.amplitude
-        * (tau * (sweep.from * time + sweep.slope * time * time / 2.0)).sin()
-    }
-
-    sample
-  })
+fn spectrogram_of(sines: [Sine], seconds: F64 = 4.0, hop: Int = 128) -> Spectrogram {
+  Plan(8000.0, 512, hop).analyze(recording(sines, seconds))
 }
 
 const unfollowed = TrackRules { min_amplitude: 0.05, max_jump: 150.0, max_gap: 2, min_peaks: 10 }
@@ -40,13 +23,10 @@ fn expect_tone(track: Track, to: F64, strongest: F64) {
   expect track.strongest().amplitude.is_near(strongest, 0.01 * strongest)
 }
 
-const glide_and_hum: List<Sweep> = [
-  Sweep { amplitude: 1.0, from: 500.0, slope: 100.0 },
-  Sweep { amplitude: 0.4, from: 701.0 },
-]
+const glide_and_hum: List<Sine> = [Sine(500.0, slope: 100.0), Sine(701.0, 0.4)]
 
 test "a glide and a hum keep their tracks and strengths, and the peaks that they share are blended" {
-  spectrogram = sweeping(4, glide_and_hum)
+  spectrogram = spectrogram_of(glide_and_hum)
   tracks = spectrogram.tracks(followed())
   expect sizes_of(tracks) == [250, 208]
   expect tracks[0].first().frequency.is_near(500.0, 0.5)
@@ -65,10 +45,7 @@ test "a glide and a hum keep their tracks and strengths, and the peaks that they
 }
 
 test "a rising and a falling tone pass through each other" {
-  spectrogram = sweeping(4, [
-    Sweep { amplitude: 1.0, from: 800.0, slope: 100.0 },
-    Sweep { amplitude: 0.8, from: 1200.0, slope: -100.0 },
-  ])
+  spectrogram = spectrogram_of([Sine(800.0, slope: 100.0), Sine(1200.0, 0.8, slope: -100.0)])
 
   tracks = spectrogram.tracks(followed())
   expect tracks.map(times_of) == [(0.0, 3.984), (0.0, 3.984)]
@@ -79,11 +56,11 @@ test "a rising and a falling tone pass through each other" {
   expect spectrogram.tracks(unfollowed).size == 4
 }
 
-const run_up: List<Sweep> = [
-  Sweep { amplitude: 1.0, from: 100.0, slope: 80.0 },
-  Sweep { amplitude: 0.5, from: 200.0, slope: 160.0 },
-  Sweep { amplitude: 0.3, from: 300.0, slope: 240.0 },
-  Sweep { amplitude: 0.4, from: 600.0 },
+const run_up: List<Sine> = [
+  Sine(100.0, slope: 80.0),
+  Sine(200.0, 0.5, slope: 160.0),
+  Sine(300.0, 0.3, slope: 240.0),
+  Sine(600.0, 0.4),
 ]
 
 fn expect_run_up(tracks: [Track]) {
@@ -93,7 +70,7 @@ fn expect_run_up(tracks: [Track]) {
 }
 
 test "three orders sweep through a hum, and leave four tracks" {
-  spectrogram = sweeping(8, run_up)
+  spectrogram = spectrogram_of(run_up, seconds: 8.0)
   tracks = spectrogram.tracks(followed())
   expect tracks.map(times_of) == List.filled(4, (0.0, 7.984))
   expect_run_up(tracks)
@@ -102,11 +79,8 @@ test "three orders sweep through a hum, and leave four tracks" {
 }
 
 test "tones are followed through a crossing at an odd size, under a wider window" {
-  signal = List.filled_by(4 * 44_100, n => {
-    time = F64(n) / 44_100.0
-    (tau * (2000.0 + 250.0 * time) * time).sin() + 0.4 * (tau * 3001.0 * time).sin()
-  })
-
+  sines = [Sine(2000.0, slope: 500.0), Sine(3001.0, 0.4)]
+  signal = recording(sines, seconds: 4.0, sample_rate: 44_100.0)
   spectrogram = Plan(44_100.0, 2001, 500, :blackman).analyze(signal)
   rules = TrackRules { ..unfollowed, max_jump: 300.0 }
   expect sizes_of(spectrogram.tracks(rules)) == [353, 167, 166]
@@ -123,7 +97,7 @@ test "tones are followed through a crossing at an odd size, under a wider window
 }
 
 test "the largest jump still limits a step over a crossing" {
-  tracks = sweeping(8, run_up).tracks(TrackRules { ..followed(), max_jump: 20.0 })
+  tracks = spectrogram_of(run_up, seconds: 8.0).tracks(TrackRules { ..followed(), max_jump: 20.0 })
   whole = (0.0, 7.984)
   expect tracks.map(times_of) == [whole, whole, (0.0, 1.12), whole, (1.408, 7.984)]
   expect_run_up(tracks)
@@ -132,33 +106,28 @@ test "the largest jump still limits a step over a crossing" {
 }
 
 test "close tones whose courses don't meet aren't blended" {
-  tracks = sweeping(4, [
-    Sweep { amplitude: 1.0, from: 1000.0 },
-    Sweep { amplitude: 1.0, from: 1050.0 },
-  ]).tracks(followed())
+  tracks = close_tones(hop: 128, apart: 50.0).tracks(followed())
   expect sizes_of(tracks) == [250, 250]
   expect tracks.map(track => track.blended().size) == [0, 0]
 }
 
 test "a crossing that's longer than max_crossing breaks the weaker track" {
-  tracks = sweeping(4, glide_and_hum).tracks(followed(Following { ..settings, max_crossing: 20 }))
+  tracks =
+    spectrogram_of(glide_and_hum).tracks(followed(Following { ..settings, max_crossing: 20 }))
   expect tracks.map(track => track.blended().size) == [0, 0, 0]
   expect tracks[0].peaks.size == 250 and tracks[0].strongest().amplitude.is_near(1.4, 0.014)
   expect tracks[1].last().time == 1.712 and tracks[2].first().time == 2.368
 }
 
 test "a followed track doesn't take up another tone after a gap" {
-  var spectrogram = Plan(8000.0, 512, 128).analyze(List.filled_by(16_000, n => {
-    (tau * (if n < 8000 { 1000.0 } else { 1100.0 }) * F64(n) / 8000.0).sin()
-  }))
-
+  var spectrogram = spectrogram_of([Sine(1000.0, end: 1.0), Sine(1100.0, start: 1.0)], seconds: 2.0)
   spectrogram.mute(Region { start: 0.9, end: 1.1 })
   expect sizes_of(spectrogram.tracks(TrackRules { ..followed(), max_gap: 20 })) == [56, 55]
   expect sizes_of(spectrogram.tracks(TrackRules { ..unfollowed, max_gap: 20 })) == [111]
 }
 
 test "a followed glide is found again after a gap, unless that's longer than max_gap" {
-  var spectrogram = sweeping(2, [Sweep { amplitude: 1.0, from: 500.0, slope: 250.0 }])
+  var spectrogram = spectrogram_of([Sine(500.0, slope: 250.0)], seconds: 2.0)
   spectrogram.mute(Region { start: 0.9, end: 1.1 })
   expect sizes_of(spectrogram.tracks(TrackRules { ..followed(), max_gap: 20 })) == [111]
   expect sizes_of(spectrogram.tracks(followed())) == [56, 55]
@@ -196,25 +165,21 @@ test "with good settings, an empty signal has no tracks and an unfit window is r
     )
   )
 
-  expect sweeping(0, []).tracks(rules).is_empty()
+  expect spectrogram_of([], seconds: 0.0).tracks(rules).is_empty()
   expect Plan(8000.0, 512, 128, cosines(512, [0.3, -1.0]))
     .analyze([])
     .tracks(rules) fails UnfitWindow {}
 }
 
 test "muted frames are excused while a track is crossing" {
-  var spectrogram = sweeping(4, glide_and_hum)
+  var spectrogram = spectrogram_of(glide_and_hum)
   spectrogram.mute(Region { start: 1.5, end: 2.5 })
   expect spectrogram.tracks(followed()).map(times_of) == [(0.0, 3.984), (0.0, 3.984)]
 }
 
 test "a tone that bends during a crossing breaks its track, unless it may stray that far" {
-  spectrogram = Plan(8000.0, 512, 128).analyze(List.filled_by(32_000, n => {
-    time = F64(n) / 8000.0
-    cycles = (500.0 + 50.0 * time) * time + 50.0 * max(time - 2.0, 0.0).powi(2)
-    (tau * cycles).sin() + 0.4 * (tau * 701.0 * time).sin()
-  }))
-
+  (before, after) = (Sine(500.0, slope: 100.0, end: 2.0), Sine(700.0, slope: 200.0, start: 2.0))
+  spectrogram = spectrogram_of([before, after, Sine(701.0, 0.4)])
   expect spectrogram.tracks(followed()).size == 3
   expect spectrogram.tracks(followed(Following { max_stray: 80.0 })).map(times_of)
     == [(0.0, 3.984), (0.0, 3.984)]
@@ -222,7 +187,7 @@ test "a tone that bends during a crossing breaks its track, unless it may stray 
 
 test "tones that meet before their tracks settle aren't crossing" {
   tracks =
-    sweeping(4, [Sweep { ..glide_and_hum[0], from: 680.0 }, glide_and_hum[1]]).tracks(followed())
+    spectrogram_of([Sine { ..glide_and_hum[0], hertz: 680.0 }, glide_and_hum[1]]).tracks(followed())
   expect tracks.map(track => track.blended().size) == [0, 0]
   expect tracks[0].strongest().amplitude > 1.3
 }
@@ -230,7 +195,7 @@ test "tones that meet before their tracks settle aren't crossing" {
 const clear_only = followed(Following { ..settings, leave_out_blended: true })
 
 test "with blended peaks left out, a glide and a hum each read their own strength throughout" {
-  tracks = sweeping(4, glide_and_hum).tracks(clear_only)
+  tracks = spectrogram_of(glide_and_hum).tracks(clear_only)
   expect sizes_of(tracks) == [172, 172]
   for at, track in tracks {
     expect times_of(track) == (0.0, 3.984)
@@ -243,7 +208,7 @@ test "with blended peaks left out, a glide and a hum each read their own strengt
 }
 
 test "a recording that stops during a crossing ends its tracks at their last clear peaks" {
-  spectrogram = Plan(8000.0, 512, 128).analyze(samples_of(20_000, glide_and_hum))
+  spectrogram = spectrogram_of(glide_and_hum, seconds: 2.5)
   tracks = spectrogram.tracks(clear_only)
   expect sizes_of(tracks) == [87, 87]
   expect tracks.map(track => track.lifetime()) == [1.376, 1.376]
@@ -257,14 +222,14 @@ test "a recording that stops during a crossing ends its tracks at their last cle
 }
 
 test "peaks that are left out don't count toward min_peaks" {
-  spectrogram = sweeping(4, glide_and_hum)
+  spectrogram = spectrogram_of(glide_and_hum)
   expect spectrogram.tracks(TrackRules { ..clear_only, min_peaks: 172 }).size == 2
   expect spectrogram.tracks(TrackRules { ..clear_only, min_peaks: 173 }).size == 0
   expect spectrogram.tracks(TrackRules { ..followed(), min_peaks: 173 }).size == 2
 }
 
 test "a mask keeps the clear tracks, and a min_peaks under 1 is the same as 1" {
-  var spectrogram = sweeping(4, glide_and_hum)
+  var spectrogram = spectrogram_of(glide_and_hum)
   for (glide, hum) in [(1.0, 0.403), (0.5, 0.202)] {
     spectrogram.apply_mask(_ => glide)
     tracks = spectrogram.tracks(clear_only)
@@ -280,9 +245,7 @@ test "a mask keeps the clear tracks, and a min_peaks under 1 is the same as 1" {
 }
 
 test "with a long max_gap, a tone that has stopped still crosses another" {
-  (glide, hum) = (samples_of(8000, glide_and_hum[..1]), samples_of(32_000, glide_and_hum[1..]))
-  spectrogram =
-    Plan(8000.0, 512, 128).analyze(List.filled_by(32_000, n => hum[n] + (glide.get(n) else 0.0)))
+  spectrogram = spectrogram_of([Sine(500.0, slope: 100.0, end: 1.0), Sine(701.0, 0.4)])
   expect sizes_of(spectrogram.tracks(clear_only)) == [64, 250]
 
   tracks = spectrogram.tracks(TrackRules { ..clear_only, max_gap: 30 })
@@ -292,7 +255,7 @@ test "with a long max_gap, a tone that has stopped still crosses another" {
 }
 
 test "a run-up keeps its four tracks with blended peaks left out" {
-  tracks = sweeping(8, run_up).tracks(clear_only)
+  tracks = spectrogram_of(run_up, seconds: 8.0).tracks(clear_only)
   expect sizes_of(tracks) == [402, 451, 467, 320]
   expect tracks.map(times_of) == List.filled(4, (0.0, 7.984))
   expect_run_up(tracks)
@@ -300,7 +263,7 @@ test "a run-up keeps its four tracks with blended peaks left out" {
 }
 
 test "frames that are left out aren't a gap, but muted ones after the crossing are" {
-  var spectrogram = sweeping(4, glide_and_hum)
+  var spectrogram = spectrogram_of(glide_and_hum)
   spectrogram.mute(Region { start: 3.0, end: 3.2 })
   tracks = spectrogram.tracks(clear_only)
   expect sizes_of(tracks) == [109, 109, 49, 49]
@@ -308,22 +271,21 @@ test "frames that are left out aren't a gap, but muted ones after the crossing a
 }
 
 test "close tones that never cross have nothing to leave out" {
-  spectrogram =
-    sweeping(4, [Sweep { amplitude: 1.0, from: 1000.0 }, Sweep { amplitude: 1.0, from: 1050.0 }])
+  spectrogram = close_tones(hop: 128, apart: 50.0)
   tracks = spectrogram.tracks(clear_only)
   expect sizes_of(tracks) == [250, 250]
   expect tracks == spectrogram.tracks(followed())
 }
 
 test "with blended peaks left out, an empty signal has no tracks and a bad stray is refused" {
-  spectrogram = sweeping(0, [])
+  spectrogram = spectrogram_of([], seconds: 0.0)
   expect spectrogram.tracks(clear_only).is_empty()
   following = Following { max_stray: -1.0, leave_out_blended: true }
   expect spectrogram.tracks(followed(following)) fails :bad_max_stray
 }
 
 test "a track is cut where leaving its blended peaks out would make it jump too far" {
-  spectrogram = sweeping(4, glide_and_hum)
+  spectrogram = spectrogram_of(glide_and_hum)
   expect sizes_of(spectrogram.tracks(TrackRules { ..followed(), max_jump: 126.0 })) == [250, 208]
   expect sizes_of(spectrogram.tracks(TrackRules { ..clear_only, max_jump: 127.0 })) == [172, 172]
 
@@ -336,10 +298,7 @@ test "a track is cut where leaving its blended peaks out would make it jump too 
 
 // A run-up that gathers speed, and passes a hum after three seconds.
 fn quickening_run_up() -> Spectrogram {
-  Plan(8000.0, 512, 128).analyze(List.filled_by(32_000, n => {
-    time = F64(n) / 8000.0
-    (tau * (200.0 * time + 75.0 * time.powi(3))).sin() + 0.4 * (tau * 2200.0 * time).sin()
-  }))
+  spectrogram_of([Sine(200.0, bend: 450.0), Sine(2200.0, 0.4)])
 }
 
 test "a fast tone keeps its clear peaks after a cut, as one track" {
@@ -357,7 +316,7 @@ test "the part after a cut needs min_peaks, and a larger max_jump spares the cut
 }
 
 test "crossings that overlap leave one hole, which max_jump has to cover" {
-  spectrogram = sweeping(4, glide_and_hum + [Sweep { amplitude: 0.4, from: 780.0 }])
+  spectrogram = spectrogram_of(glide_and_hum + [Sine(780.0, 0.4)])
   expect sizes_of(spectrogram.tracks(clear_only)) == [87, 172, 171, 35]
   expect sizes_of(spectrogram.tracks(TrackRules { ..clear_only, min_peaks: 100 })) == [172, 171]
 }
@@ -387,10 +346,7 @@ fn advised_for(hop: Int) -> TrackRules {
 }
 
 fn close_tones(hop: Int, apart: F64, upper_amplitude: F64 = 1.0) -> Spectrogram {
-  Plan(8000.0, 512, hop).analyze(samples_of(32_000, [
-    Sweep { amplitude: 1.0, from: 1000.0 },
-    Sweep { amplitude: upper_amplitude, from: 1000.0 + apart },
-  ]))
+  spectrogram_of([Sine(1000.0), Sine(1000.0 + apart, upper_amplitude)], hop: hop)
 }
 
 const longer_memory = followed(Following { ..settings, memory: 64, leave_out_blended: true })
@@ -417,7 +373,7 @@ test "at a short hop, the default memory breaks tones that are farther apart" {
 }
 
 test "at a short hop, a real crossing needs a longer max_crossing too" {
-  spectrogram = Plan(8000.0, 512, 32).analyze(samples_of(32_000, glide_and_hum))
+  spectrogram = spectrogram_of(glide_and_hum, hop: 32)
   expect spectrogram.tracks(longer_memory)[1].strongest().amplitude.is_near(0.435, 0.004)
   tracks = spectrogram.tracks(advised_for(hop: 32))
   expect tracks.map(times_of) == [(0.0, 3.996), (0.0, 3.996)]
@@ -653,12 +609,8 @@ test "however fast a tone passes a hum, its clear peaks are split only where the
   min_peaks: Few,
 ) {
   // Bins are 1 Hz apart, and the tone gains from 0.3 to 0.65 Hz a frame as it passes the hum.
-  signal = List.filled_by(2304, n => {
-    time = F64(n) / 128.0
-    cycles = 5.0 * time + (0.04 + 0.002 * F64(quickening)) * time.powi(3)
-    (tau * cycles).sin() + 0.4 * (tau * F64(20 + 2 * hum) * time).sin()
-  })
-
+  sines = [Sine(5.0, bend: 0.24 + 0.012 * F64(quickening)), Sine(F64(20 + 2 * hum), 0.4)]
+  signal = recording(sines, seconds: 18.0, sample_rate: 128.0)
   spectrogram = Plan(128.0, 128, 16).analyze(signal)
   following = Following { max_stray: 0.2 + 0.2 * F64(max_stray), memory: 4 }
   rules = TrackRules { min_amplitude: 0.2, max_jump: 2.0 + F64(max_jump), following }

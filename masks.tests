@@ -1,16 +1,13 @@
-import math { tau }
-import ./src/models { named_windows, noise, sensor, signals_agree, tone }
+import ./src/models { Sine, named_windows, noise, recording, signals_agree, tone }
 
 // Frames are 20 ms apart and 80 ms long, and bins are 12.5 Hz apart.
 fn analyze_at_800(signal: [F64]) -> Spectrogram { Plan(800.0, 64, 16).analyze(signal) }
 
-fn hum_and_whistle() -> List<F64> {
-  (hum, whistle) = (tone(800, 800.0, 50.0), tone(800, 800.0, 300.0, 0.2))
-  List.filled_by(800, n => hum[n] + whistle[n])
-}
+const hum = Sine(50.0, phase: 0.25)
+const whistle = Sine(300.0, 0.2, phase: 0.25)
 
 test "muting a region removes its tone for that time, and nothing else" {
-  signal = hum_and_whistle()
+  signal = recording([hum, whistle], sample_rate: 800.0)
   var spectrogram = analyze_at_800(signal)
   spectrogram.mute(Region { start: 0.3, end: 0.7, low: 275.0, high: 325.0 })
   rebuilt = spectrogram.rebuild()
@@ -75,7 +72,7 @@ test "a soft mask from time 0 scales the whole signal" {
 
 test "a mask can choose cells by their strength or their frequency" {
   by_strength = each(true, false)
-  var spectrogram = analyze_at_800(hum_and_whistle())
+  var spectrogram = analyze_at_800(recording([hum, whistle], sample_rate: 800.0))
   spectrogram.apply_mask(cell => {
     is_hum = if by_strength { cell.amplitude > 0.3 } else { cell.frequency < 100.0 }
     if is_hum { 1.0 } else { 0.0 }
@@ -127,7 +124,7 @@ test "a refused edit says what's wrong" {
 }
 
 test "a rebuilt signal keeps its offset until everything is muted" {
-  signal = sensor(9.81, [100.0])
+  signal = recording([Sine(100.0, 0.2)], offset: 9.81)
   var spectrogram = Plan(8000.0, 512, 128).analyze(signal)
   expect signals_agree(spectrogram.rebuild(), signal, 1e-12)
   spectrogram.mute(Region {})
@@ -194,18 +191,12 @@ test "a mute zeroes the cells that are nearest to some point of the region" (
   }
 }
 
-// Two seconds of a signal that stays within 1.5 either way.
-fn two_tones() -> List<F64> {
-  List.filled_by(16_000, n => {
-    time = F64(n) / 8000.0
-    (tau * 440.0 * time).sin() + 0.5 * (tau * 3003.0 * time).sin()
-  })
-}
+const low_and_high: List<Sine> = [Sine(440.0), Sine(3003.0, 0.5)]
 
 const lower_tone = Region { low: 430.0, high: 450.0 }
 
 test "at a long hop, edits are refused ahead of a bad region or gain, and change nothing" {
-  signal = two_tones()
+  signal = recording(low_and_high, seconds: 2.0)
   var spectrogram = Plan(8000.0, 512, 500).analyze(signal)
   expect spectrogram.mute(lower_tone) fails HopTooLong {}
   expect spectrogram.mute(Region { start: 2.0, end: 1.0 }) fails HopTooLong {}
@@ -244,14 +235,14 @@ test "each named window has a longest hop for edits, whatever the signal" {
     (Window.blackman_harris, 309),
   )
 
-  for signal in [two_tones(), []] {
+  for signal in [recording(low_and_high, seconds: 2.0), []] {
     expect accepts_edits(Plan(8000.0, 512, longest, window), signal)
     expect not accepts_edits(Plan(8000.0, 512, longest + 1, window), signal)
   }
 }
 
 test "the rectangle can be edited at any hop" {
-  expect accepts_edits(Plan(8000.0, 512, 512, :rectangular), two_tones())
+  expect accepts_edits(Plan(8000.0, 512, 512, :rectangular), recording(low_and_high, seconds: 2.0))
 }
 
 test "no named window's edits are refused at a hop of half the size or less" {

@@ -1,6 +1,6 @@
 import math { tau }
 import random
-import ./src/models { cosine_windows, named_windows, noise, sensor, tone, tukey }
+import ./src/models { Sine, cosine_windows, named_windows, noise, recording, tone, tukey }
 
 // Bins are 1 Hz apart, and this frame lies wholly on a signal of 256 samples.
 const whole_frame = 3
@@ -88,8 +88,8 @@ test "a tone that glides four bins in a frame is found at its middle" {
 }
 
 test "peaks come from low to high, without weak ones or a constant offset" {
-  (weak, strong) = (tone(256, 256.0, 20.2, 0.1), tone(256, 256.0, 90.7))
-  spectrogram = plan_with(:hann).analyze(List.filled_by(256, n => 5.0 + weak[n] + strong[n]))
+  sines = [Sine(20.2, 0.1, phase: 0.25), Sine(90.7, phase: 0.25)]
+  spectrogram = plan_with(:hann).analyze(recording(sines, offset: 5.0, sample_rate: 256.0))
   expect spectrogram.peaks(whole_frame, 0.09).map(peak => peak.bin) == [20, 91]
   expect spectrogram.peaks(whole_frame, 0.11).map(peak => peak.bin) == [91]
 }
@@ -139,7 +139,7 @@ test "under any window that has peaks, a peak is finite and within half a bin of
 }
 
 test "an offset doesn't move a tone that lies exactly on a bin" {
-  signal = sensor(each(2048.0, 9.81, 0.0), [1000.0])[..512]
+  signal = recording([Sine(1000.0, 0.2)], offset: each(2048.0, 9.81, 0.0))[..512]
   peaks = Plan(8000.0, 512, 128, :rectangular).analyze(signal).peaks(3, 0.05)
   expect peaks.size == 1
   expect peaks[0].frequency.is_near(1000.0, 1e-9)
@@ -315,9 +315,9 @@ test "under each cosine window, muting an offset doesn't uncover a tone in the n
 }
 
 test "rebuilding and analyzing again uncovers a weak tone beside a muted one" {
-  (loud, weak) = (tone(1024, 256.0, 60.0), tone(1024, 256.0, 62.0, 0.1))
+  sines = [Sine(60.0, phase: 0.25), Sine(62.0, 0.1, phase: 0.25)]
   plan = plan_with(:hann)
-  var spectrogram = plan.analyze(List.filled_by(1024, n => loud[n] + weak[n]))
+  var spectrogram = plan.analyze(recording(sines, seconds: 4.0, sample_rate: 256.0))
   spectrogram.mute(Region { low: 59.0, high: 61.0 })
   expect spectrogram.peaks(9, 0.05).is_empty()
   expect plan.analyze(spectrogram.rebuild()).peaks(9, 0.05).map(peak => peak.bin) == [62]

@@ -1,5 +1,7 @@
 import math { tau }
-import ./src/models { cosine_windows, is_close, noise, signals_agree, slow_bin, tone }
+import ./src/models {
+  cosine_windows, is_close, named_windows, noise, signals_agree, slow_bin, tone,
+}
 
 test "a hop that skips samples is refused" {
   expect Plan(8000.0, 64, each(65, Int.max_value()), :rectangular) fails :unrecoverable(64)
@@ -75,7 +77,7 @@ test "refusals say what's wrong, and the first fault is the one that's named" {
 }
 
 test "every named window rebuilds signals that are empty, short or uneven" {
-  window: Window = each(:rectangular, :sine, :hamming, :hann, :blackman, :blackman_harris)
+  window = each(named_windows)
   (size, hop) = each((2, 1), (16, 4), (15, 7), (22, 5))
   plan = Plan(1.0, size, hop, window)
   for length in [0, 1, 2, size - 1, size, size + 1, 53] {

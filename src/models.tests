@@ -47,8 +47,56 @@ pub fn is_close(a: Complex, b: Complex) -> Bool {
   a.re.is_near(b.re, 1e-12) and a.im.is_near(b.im, 1e-12)
 }
 
+// A lone cosine, measured in samples. Some tests depend on its exact rounding.
 pub fn tone(length: Size, sample_rate: F64, frequency: F64, amplitude: F64 = 1.0) -> List<F64> {
   List.filled_by(length, n => amplitude * (tau * frequency * F64(n) / sample_rate).cos())
+}
+
+// It sounds from `start` to `end` seconds. It starts at `hertz` with a `phase` in turns, and gains
+// `slope` hertz a second. That slope itself grows by `bend` each second.
+pub data Sine {
+  hertz: F64,
+  amplitude: F64,
+  slope: F64,
+  bend: F64,
+  phase: F64,
+  start: F64,
+  end: F64,
+}
+
+pub fn Sine.new(
+  hertz: F64,
+  amplitude: F64 = 1.0,
+  slope: F64 = 0.0,
+  bend: F64 = 0.0,
+  phase: F64 = 0.0,
+  start: F64 = 0.0,
+  end: F64 = F64.infinity(),
+) -> Sine {
+  Sine { hertz, amplitude, slope, bend, phase, start, end }
+}
+
+fn Sine.at(self, time: F64) -> F64 {
+  age = time - @start
+  if not (0.0 <= age < @end - @start) { return 0.0 }
+
+  turns = @phase + age * (@hertz + age * (@slope / 2.0 + age * @bend / 6.0))
+  @amplitude * (tau * turns).sin()
+}
+
+// The sum of some sines, on a constant offset.
+pub fn recording(
+  sines: [Sine],
+  seconds: F64 = 1.0,
+  offset: F64 = 0.0,
+  sample_rate: F64 = 8000.0,
+) -> List<F64> {
+  length = (seconds * sample_rate).round().to_int() else panic("a length is finite")
+  List.filled_by(length, n => {
+    var sum = 0.0
+    for sine in sines { sum += sine.at(F64(n) / sample_rate) }
+    offset + sum
+  })
 }
 
 // A custom window that's flat but for a cosine taper over this share of it.
@@ -84,13 +132,3 @@ pub const cosine_windows: List<Window> = [
   :blackman,
   :blackman_harris,
 ]
-
-// One second from a sensor that rests at `offset`, at 8,000 samples a second, with a sine at each
-// of the frequencies.
-pub fn sensor(offset: F64, frequencies: [F64], amplitude: F64 = 0.2) -> List<F64> {
-  List.filled_by(8000, n => {
-    var vibration = 0.0
-    for frequency in frequencies { vibration += (tau * frequency * F64(n) / 8000.0).sin() }
-    offset + amplitude * vibration
-  })
-}

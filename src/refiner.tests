@@ -1,8 +1,8 @@
-import ./window { Window, weights_of }
+import ./models { named_windows }
+import ./window { weights_of }
 
 test "each named window can be calibrated" {
-  named: Window = each(:rectangular, :sine, :hamming, :hann, :blackman, :blackman_harris)
-  refiner = Refiner(weights_of(named, each(8, 31, 256)))
+  refiner = Refiner(weights_of(each(named_windows), each(8, 31, 256)))
   expect refiner.is_calibrated and refiner.known.any(tone => tone.estimate != tone.offset)
 }
 
