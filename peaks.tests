@@ -183,16 +183,43 @@ fn Sound.samples(self, length: Size, size: Size) -> List<F64> {
   }
 }
 
-type Change = mute_band(Bin, Bin) | fade_below(Bin)
+type Edit =
+  | mute(Bin, Bin, Length?)  // A band, throughout or from a sample on.
+  | fade_below(Bin)
+  | gate(u8)     // Mutes the cells that are under this many hundredths.
+  | scatter(u8)  // A seed for each cell's own gain.
 
-fn Change.apply(self, edit spectrogram: Spectrogram) {
-  match self {
-    :mute_band(a, b) => spectrogram.mute(Region { low: F64(min(a, b)), high: F64(max(a, b)) })
-    :fade_below(bin) => spectrogram.apply_mask(cell => if cell.bin < bin { 0.1 } else { 1.0 })
+// Makes the edit, and returns the gain that it gave each cell.
+fn Edit.apply(self, edit spectrogram: Spectrogram) -> List<List<F64>> {
+  gains = match self {
+    :mute(a, b, sample) => {
+      start = sample.map(n => F64(n - 1) / spectrogram.plan.sample_rate) else -F64.infinity()
+      region = Region { start, low: F64(min(a, b)), high: F64(max(a, b)) }
+      spectrogram.mute(region)
+      return gains_by(spectrogram, cell => {
+        if region.touches(spectrogram.extent(cell.frame, cell.bin)) { 0.0 } else { 1.0 }
+      })
+    }
+    :fade_below(bin) => gains_by(spectrogram, cell => if cell.bin < bin { 0.1 } else { 1.0 })
+    :gate(level) =>
+      gains_by(spectrogram, cell => if cell.amplitude < F64(level) / 100.0 { 0.0 } else { 1.0 })
+    :scatter(seed) => {
+      var rng = random.new(seed)
+      gains_by(spectrogram, _ => F64(rng.below(6)) / 5.0)
+    }
   }
+
+  spectrogram.apply_mask(cell => gains[cell.frame][cell.bin])
+  gains
 }
 
-fn expect_same_peaks(size: Size, length: Size, sound: Sound, offset: F64, change: Change? = none) {
+fn gains_by(spectrogram: Spectrogram, gain_of: fn(Cell) -> F64) -> List<List<F64>> {
+  List.filled_by(spectrogram.frames.size, frame => {
+    List.filled_by(spectrogram.plan.bin_count(), bin => gain_of(spectrogram.cell(frame, bin)))
+  })
+}
+
+fn expect_same_peaks(size: Size, length: Size, sound: Sound, offset: F64, change: Edit? = none) {
   signal = sound.samples(length, size)
   rounding = 1e-15 * F64(size) * (offset.abs() + 10.0)
   for window in cosine_windows {
@@ -200,8 +227,14 @@ fn expect_same_peaks(size: Size, length: Size, sound: Sound, offset: F64, change
     var plain = plan.analyze(signal)
     var raised = plan.analyze(signal.map(sample => sample + offset))
     if change is some(made) {
-      made.apply(edit plain)
-      made.apply(edit raised)
+      gains = made.apply(edit plain)
+
+      // A gate goes by amplitudes, so rounding could make it a different edit on the offset.
+      if made is :gate(_) {
+        raised.apply_mask(cell => gains[cell.frame][cell.bin])
+      } else {
+        _ = made.apply(edit raised)
+      }
     }
 
     for frame in 0..plain.frames.size {
@@ -225,7 +258,7 @@ test "adding a constant leaves every peak from bin 5 up as it was" (
   length: Length,
   sound: Sound,
   offset: Hundredths,
-  change: Change?,
+  change: Edit?,
 ) {
   expect_same_peaks(size, length, sound, F64(offset) / 100.0, change)
 }
@@ -236,20 +269,20 @@ test "an offset doesn't tip bins that nearly tie, or are nearly empty" {
   expect_same_peaks(46, 86, :click(85), -1842.9)
   expect_same_peaks(48, 86, :half_bins(34), -2587.95)
   expect_same_peaks(46, 46, :half_bins(34), 2999.99, :fade_below(22))
-  expect_same_peaks(46, 3, :click(44), -915.44, :mute_band(0, 21))
+  expect_same_peaks(46, 3, :click(44), -915.44, :mute(0, 21, none))
 }
 
 test "a constant has no peaks in any bin, however it's edited" (
   size: FrameSize,
   length: Length,
   offset: Hundredths,
-  changes: [Change?; 3],
+  edits: [Edit?; 3],
 ) {
   signal = List.filled(length, F64(offset) / 100.0)
   for window in cosine_windows {
     var spectrogram = Plan(F64(size), size, size / 4, window).analyze(signal)
-    for change in changes {
-      if change is some(made) { made.apply(edit spectrogram) }
+    for step in edits {
+      if step is some(made) { _ = made.apply(edit spectrogram) }
     }
 
     for frame in 0..spectrogram.frames.size { expect spectrogram.peaks(frame, 0.0).is_empty() }
@@ -261,13 +294,13 @@ test "a tone in a bin that an offset would fill is still a peak" {
   expect spectrogram.peaks(whole_frame, 0.5).map(peak => peak.bin) == [3]
 }
 
-// The peaks after the changes are those from before them, less any whose own cell was muted.
-fn expect_only_muted_peaks_go(signal: [F64], size: Size, changes: [Change?]) {
+// The peaks after the edits are those from before them, less any whose own cell was muted.
+fn expect_only_muted_peaks_go(signal: [F64], size: Size, edits: [Edit?]) {
   for window in named_windows + [tukey(size, 0.5)] {
     original = Plan(F64(size), size, size / 4, window).analyze(signal)
     var edited = copy original
-    for change in changes {
-      if change is some(made) { made.apply(edit edited) }
+    for step in edits {
+      if step is some(made) { _ = made.apply(edit edited) }
     }
 
     for frame, bins in edited.frames {
@@ -283,10 +316,10 @@ test "edits add no peak in any bin, and remove only those that they mute" (
   length: Length,
   sound: Sound,
   offset: Hundredths,
-  changes: [Change?; 3],
+  edits: [Edit?; 3],
 ) {
   signal = sound.samples(length, size).map(sample => sample + F64(offset) / 100.0)
-  expect_only_muted_peaks_go(signal, size, changes)
+  expect_only_muted_peaks_go(signal, size, edits)
 }
 
 // In hundredths of a bin. These reach past all that an offset can hide.
@@ -297,11 +330,11 @@ test "nor do they add a peak beside an offset or a rumble" (
   length: Length,
   rumble: Rumble,
   offset: Hundredths?,
-  changes: [Change?; 3],
+  edits: [Edit?; 3],
 ) {
   signal = tone(length, F64(size), F64(rumble) / 100.0)
   raised = signal.map(sample => sample + F64(offset else 0) / 100.0)
-  expect_only_muted_peaks_go(raised, size, changes)
+  expect_only_muted_peaks_go(raised, size, edits)
 }
 
 test "under each cosine window, muting an offset doesn't uncover a tone in the next bin" {
@@ -325,42 +358,7 @@ test "rebuilding and analyzing again uncovers a weak tone beside a muted one" {
 
 test "a tone that's muted along with an offset isn't uncovered in the next bin" {
   signal = tone(100, 32.0, each(1.0, 1.2, 1.4)).map(sample => sample + 100.0)
-  expect_only_muted_peaks_go(signal, 32, [Change.mute_band(0, 1)])
-}
-
-// A mute from a sample on, a gate on hundredths of amplitude, or a seed for each cell's own gain.
-type Edit = mute(Length, Bin, Bin) | gate(u8) | scatter(u8)
-
-// Makes the edit, and returns the gain that it gave each cell.
-fn Edit.apply(self, edit spectrogram: Spectrogram) -> List<List<F64>> {
-  match self {
-    :mute(sample, a, b) => {
-      start = F64(sample - 1) / spectrogram.plan.sample_rate
-      region = Region { start, low: F64(min(a, b)), high: F64(max(a, b)) }
-      spectrogram.mute(region)
-      gains_by(spectrogram, cell => {
-        if region.touches(spectrogram.extent(cell.frame, cell.bin)) { 0.0 } else { 1.0 }
-      })
-    }
-    :gate(level) => {
-      gains =
-        gains_by(spectrogram, cell => if cell.amplitude < F64(level) / 100.0 { 0.0 } else { 1.0 })
-      spectrogram.apply_mask(cell => gains[cell.frame][cell.bin])
-      gains
-    }
-    :scatter(seed) => {
-      var rng = random.new(seed)
-      gains = gains_by(spectrogram, _ => F64(rng.below(6)) / 5.0)
-      spectrogram.apply_mask(cell => gains[cell.frame][cell.bin])
-      gains
-    }
-  }
-}
-
-fn gains_by(spectrogram: Spectrogram, gain_of: fn(Cell) -> F64) -> List<List<F64>> {
-  List.filled_by(spectrogram.frames.size, frame => {
-    List.filled_by(spectrogram.plan.bin_count(), bin => gain_of(spectrogram.cell(frame, bin)))
-  })
+  expect_only_muted_peaks_go(signal, 32, [Edit.mute(0, 1, none)])
 }
 
 test "after any edits, a peak has its old frequency, and its old amplitude times its cell's gains" (
