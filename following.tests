@@ -1,20 +1,10 @@
 import ./src/course { Line }
 import ./src/models { Sine, cosines, noise, recording, slow_line }
+import ./tests/helpers { lasting, sizes_of, spectrogram_of, times_of }
 
-fn spectrogram_of(sines: [Sine], seconds: F64 = 4.0, hop: Int = 128) -> Spectrogram {
-  Plan(8000.0, 512, hop).analyze(recording(sines, seconds))
-}
-
-const unfollowed = TrackRules { min_amplitude: 0.05, max_jump: 150.0, max_gap: 2, min_peaks: 10 }
 const settings = Following { max_stray: 20.0 }
 
-fn followed(following: Following = settings) -> TrackRules {
-  TrackRules { ..unfollowed, following }
-}
-
-fn sizes_of(tracks: [Track]) -> List<Int> { tracks.map(track => track.peaks.size) }
-
-fn times_of(track: Track) -> (F64, F64) { (track.first().time, track.last().time) }
+fn followed(following: Following = settings) -> TrackRules { TrackRules { ..lasting, following } }
 
 fn Track.blended(self) -> List<Peak> { @peaks.filter(peak => peak.is_blended) }
 
@@ -39,7 +29,7 @@ test "a glide and a hum keep their tracks and strengths, and the peaks that they
     for peak in track.peaks { expect peak.is_blended == (1.392 <= peak.time <= 2.624) }
   }
 
-  broken = spectrogram.tracks(unfollowed)
+  broken = spectrogram.tracks(lasting)
   expect broken.map(track => track.blended().size) == [0, 0, 0]
   expect broken[0].strongest().amplitude.is_near(1.4, 0.014)
 }
@@ -53,7 +43,7 @@ test "a rising and a falling tone pass through each other" {
   expect tracks[1].first().frequency.is_near(1199.7, 0.5)
   expect_tone(tracks[0], to: 1198.2, strongest: 1.0)
   expect_tone(tracks[1], to: 801.6, strongest: 0.8)
-  expect spectrogram.tracks(unfollowed).size == 4
+  expect spectrogram.tracks(lasting).size == 4
 }
 
 const run_up: List<Sine> = [
@@ -75,14 +65,14 @@ test "three orders sweep through a hum, and leave four tracks" {
   expect tracks.map(times_of) == List.filled(4, (0.0, 7.984))
   expect_run_up(tracks)
   expect_tone(tracks[2], to: 2215.8, strongest: 0.299)
-  expect spectrogram.tracks(unfollowed).size == 8
+  expect spectrogram.tracks(lasting).size == 8
 }
 
 test "tones are followed through a crossing at an odd size, under a wider window" {
   sines = [Sine(2000.0, slope: 500.0), Sine(3001.0, 0.4)]
   signal = recording(sines, seconds: 4.0, sample_rate: 44_100.0)
   spectrogram = Plan(44_100.0, 2001, 500, :blackman).analyze(signal)
-  rules = TrackRules { ..unfollowed, max_jump: 300.0 }
+  rules = TrackRules { ..lasting, max_jump: 300.0 }
   expect sizes_of(spectrogram.tracks(rules)) == [353, 167, 166]
 
   following = Following { ..settings, crossing_width: 6.0 }
@@ -123,7 +113,7 @@ test "a followed track doesn't take up another tone after a gap" {
   var spectrogram = spectrogram_of([Sine(1000.0, end: 1.0), Sine(1100.0, start: 1.0)], seconds: 2.0)
   spectrogram.mute(Region { start: 0.9, end: 1.1 })
   expect sizes_of(spectrogram.tracks(TrackRules { ..followed(), max_gap: 20 })) == [56, 55]
-  expect sizes_of(spectrogram.tracks(TrackRules { ..unfollowed, max_gap: 20 })) == [111]
+  expect sizes_of(spectrogram.tracks(TrackRules { ..lasting, max_gap: 20 })) == [111]
 }
 
 test "a followed glide is found again after a gap, unless that's longer than max_gap" {

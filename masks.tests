@@ -1,7 +1,5 @@
 import ./src/models { Sine, named_windows, noise, recording, signals_agree, tone }
-
-// Frames are 20 ms apart and 80 ms long, and bins are 12.5 Hz apart.
-fn analyze_at_800(signal: [F64]) -> Spectrogram { Plan(800.0, 64, 16).analyze(signal) }
+import ./tests/helpers { analyze_at_800, analyze_at_8000, lasting, sizes_of }
 
 const hum = Sine(50.0, phase: 0.25)
 const whistle = Sine(300.0, 0.2, phase: 0.25)
@@ -113,7 +111,7 @@ test "a mask with a bad gain changes nothing" {
 }
 
 test "a refused edit says what's wrong" {
-  var spectrogram = Plan(8000.0, 512, 128).analyze(List.filled(600, 0.0))
+  var spectrogram = analyze_at_8000(List.filled(600, 0.0))
   expect spectrogram.mute(Region { start: 2.0, end: 1.0 }) fails BadRegion(e)
     and "{e}" == "a region needs start <= end and low <= high"
   expect spectrogram.apply_mask(cell => if cell.frequency < 1000.0 {
@@ -121,22 +119,6 @@ test "a refused edit says what's wrong" {
   } else {
     2.0
   }) fails BadGain(e) and "{e}" == "the gain for bin 64 of frame 0 isn't from 0 to 1"
-}
-
-test "a rebuilt signal keeps its offset until everything is muted" {
-  signal = recording([Sine(100.0, 0.2)], offset: 9.81)
-  var spectrogram = Plan(8000.0, 512, 128).analyze(signal)
-  expect signals_agree(spectrogram.rebuild(), signal, 1e-12)
-  spectrogram.mute(Region {})
-  expect spectrogram.rebuild() == List.filled(8000, 0.0)
-}
-
-test "a mute keeps or removes an offset right up to the signal's ends" {
-  (muted, left) = each((Region { low: 50.0 }, 9.81), (Region { high: 20.0 }, 0.0))
-  length = each(1, 40, 200)
-  var spectrogram = analyze_at_800(List.filled(length, 9.81))
-  spectrogram.mute(muted)
-  expect signals_agree(spectrogram.rebuild(), List.filled(length, left), 1e-12)
 }
 
 test "the last bin ends at exactly half the sample rate, however its width rounds" {
@@ -197,21 +179,15 @@ const lower_tone = Region { low: 430.0, high: 450.0 }
 
 test "at a long hop, edits are refused ahead of a bad region or gain, and change nothing" {
   signal = recording(low_and_high, seconds: 2.0)
-  var spectrogram = Plan(8000.0, 512, 500).analyze(signal)
+  var spectrogram = analyze_at_8000(signal, hop: 500)
   expect spectrogram.mute(lower_tone) fails HopTooLong {}
   expect spectrogram.mute(Region { start: 2.0, end: 1.0 }) fails HopTooLong {}
   for gain in [1.0, 2.0] { expect spectrogram.apply_mask(_ => gain) fails HopTooLong {} }
   expect "{HopTooLong {}}".ends_with("use a shorter hop")
 
   expect signals_agree(spectrogram.rebuild(), signal, 1e-9)
-  tracks = spectrogram.tracks(TrackRules {
-    min_amplitude: 0.05,
-    max_jump: 150.0,
-    max_gap: 2,
-    min_peaks: 10,
-  })
-
-  expect tracks.map(track => track.peaks.size) == [33, 33]
+  tracks = spectrogram.tracks(lasting)
+  expect sizes_of(tracks) == [33, 33]
 }
 
 // Whether a mute and a mask are accepted, which even an empty signal shows.

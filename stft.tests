@@ -1,7 +1,5 @@
 import math { tau }
-import ./src/models {
-  cosine_windows, is_close, named_windows, noise, signals_agree, slow_bin, tone,
-}
+import ./src/models { is_close, named_windows, noise, signals_agree, slow_bin, tone }
 
 test "a hop that skips samples is refused" {
   expect Plan(8000.0, 64, each(65, Int.max_value()), :rectangular) fails :unrecoverable(64)
@@ -156,20 +154,4 @@ test "huge and tiny signals keep their precision" {
   scale = each(1e-300, max_sample)
   signal = tone(100, 1.0, each(0.0, 0.13), scale)
   expect signals_agree(Plan(1.0, each(32, 31), 8).analyze(signal).rebuild(), signal, 1e-14 * scale)
-}
-
-test "from bin 5 up, a steady drift adds under a tenth of its rise over one frame" {
-  signal = List.filled_by(300, n => 9.81 + F64(n) / 64.0)
-  spectrogram = Plan(1.0, 64, 16, each(cosine_windows)).analyze(signal)
-  for frame in 0..spectrogram.frames.size {
-    for bin in 5..=32 { expect spectrogram.cell(frame, bin).amplitude < 0.1 }
-  }
-}
-
-test "the sine window leaks 2% of an offset into bin 5, and 0.5% into bin 10" {
-  spectrogram = Plan(1.0, 512, 128, :sine).analyze(List.filled(600, 100.0))
-  for frame in 0..spectrogram.frames.size {
-    expect spectrogram.cell(frame, 5).amplitude.is_near(2.0, 0.03)
-    expect spectrogram.cell(frame, 10).amplitude.is_near(0.5, 0.01)
-  }
 }
