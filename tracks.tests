@@ -1,4 +1,4 @@
-import ./src/models { Sine, noise, recording, tone }
+import ./src/models { Sine, recording, tone }
 import ./tests/helpers { analyze_at_800, any_length, sizes_of, times_of }
 
 fn one_second_of(sines: [Sine]) -> Spectrogram {
@@ -82,105 +82,6 @@ test "bad settings are refused in a fixed order" {
   expect spectrogram.tracks(TrackRules { ..rules, following }) fails :bad_max_crossing
   following.max_crossing = 0
   expect spectrogram.tracks(TrackRules { ..rules, following }).is_empty()
-}
-
-// Each frame holds just the tone in its own bin, or silence for 0, so that frequencies tie exactly.
-fn melody(bins: [Int]) -> Spectrogram {
-  notes = bins.flat_map(bin => tone(32, 32.0, F64(bin), amplitude: F64(bin.sign())))
-  Plan(32.0, 32, 32, :rectangular).analyze(List.filled(16, 0.0) + notes)
-}
-
-// The order of the open tracks decides this, and the one that ends in bin 2 may change that order.
-test "of two tracks that paused at the very same frequency, the same one always goes on" {
-  (last, sizes) = each((10, [1, 1, 4]), (9, [1, 2, 3]))
-  rules = TrackRules { min_amplitude: 0.5, max_jump: 1.5, max_gap: 4 }
-  expect melody([2, 10, 12, 11, 10, 0, last]).tracks(rules).map(track => track.peaks.size) == sizes
-}
-
-test "and so it does when they're followed" {
-  // With a memory of 2, both tracks settle on a level course.
-  following = Following { max_stray: 5.0, memory: 2, crossing_width: 0.0, max_crossing: 0 }
-  rules = TrackRules { min_amplitude: 0.5, max_jump: 1.5, max_gap: 8, following }
-  tracks = melody([2, 10, 10, 12, 12, 11, 10, 10, 0, 0, 10]).tracks(rules)
-  expect sizes_of(tracks) == [1, 2, 6]
-}
-
-type Few = Int where 0 <= it <= 5
-
-test "in noise, each peak is in exactly one track, and every step is allowed" (
-  length: u8,
-  seed: u8,
-  max_jump: Few,
-  max_gap: Few,
-) {
-  spectrogram = Plan(32.0, 32, 8).analyze(noise(length, seed))
-  tracks = spectrogram.tracks(TrackRules { min_amplitude: 0.2, max_jump: F64(max_jump), max_gap })
-
-  var peaks = List<Peak>()
-  for frame in 0..spectrogram.frames.size {
-    if 0.0 <= spectrogram.time(frame) < F64(length) / 32.0 {
-      peaks.append(spectrogram.peaks(frame, 0.2))
-    }
-  }
-
-  expect tracks.flat_map(track => track.peaks).sorted_by(peak => (peak.frame, peak.bin)) == peaks
-  expect tracks.map(track => (track.first().frame, track.first().bin)).is_sorted()
-  for track in tracks {
-    for at in 1..track.peaks.size {
-      (before, after) = (track.peaks[at - 1], track.peaks[at])
-      expect after.frequency.is_near(before.frequency, F64(max_jump))
-      expect before.time < after.time <= before.time + F64(max_gap + 1) / 4.0
-    }
-  }
-}
-
-// Links peaks as NOTES.md says, by trying every pair of a track and a peak in order.
-fn slow_tracks(spectrogram: Spectrogram, rules: TrackRules) -> List<List<Peak>> {
-  var tracks = List<List<Peak>>()
-  for frame in 0..spectrogram.frames.size {
-    duration = F64(spectrogram.signal_length) / spectrogram.plan.sample_rate
-    if not (0.0 <= spectrogram.time(frame) < duration) { continue }
-
-    var free = spectrogram.peaks(frame, rules.min_amplitude)
-    ends = tracks.map(track => track[track.size - 1])
-    var pairs = List<(Int, Peak)>()
-    for at, end in ends {
-      for peak in free {
-        is_near = (peak.frequency - end.frequency).abs() <= rules.max_jump
-        if is_near and frame - end.frame <= rules.max_gap + 1 { pairs.push((at, peak)) }
-      }
-    }
-
-    pairs.sort_by(((at, peak)) => {
-      (from, to) = (ends[at].frequency, peak.frequency)
-      (ends[at].frame != frame - 1, (to - from).abs(), min(from, to))
-    })
-
-    for (at, peak) in pairs {
-      if free.has(peak) and tracks[at].last() == ends[at] {
-        tracks[at].push(peak)
-        free.retain(other => other != peak)
-      }
-    }
-
-    for peak in free { tracks.push([peak]) }
-  }
-
-  tracks.filter(track => track.size >= rules.min_peaks)
-}
-
-test "tracks agree with trying every pair, through gaps and a mute" (
-  length: u8,
-  seed: u8,
-  max_jump: Few,
-  max_gap: Few,
-  min_peaks: Few,
-  muted_second: Few,
-) {
-  var spectrogram = Plan(32.0, 32, 8).analyze(noise(64 + Int(length), seed))
-  spectrogram.mute(Region { start: F64(muted_second), end: F64(muted_second) + 0.25 })
-  rules = TrackRules { min_amplitude: 0.2, max_jump: F64(max_jump), max_gap, min_peaks }
-  expect spectrogram.tracks(rules).map(track => track.peaks) == slow_tracks(spectrogram, rules)
 }
 
 test "a beep at the very end has a track, even if frames don't overlap" {

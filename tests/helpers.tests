@@ -1,6 +1,6 @@
 // The plans, rules and checks that the tests of several subjects share.
 
-import stft { Plan, Spectrogram, Track, TrackRules, Window }
+import stft { Following, Plan, Spectrogram, Track, TrackRules, Window }
 import ../src/models { Sine, recording }
 
 // Frames are 16 ms apart at the usual hop and 64 ms long, and bins are 15.625 Hz apart.
@@ -38,4 +38,32 @@ pub fn expect_reading(track: Track, time: F64, frequency: F64, amplitude: F64) {
   peak = track.peaks.first_where(peak => peak.time == time) else panic("it has a peak then")
   expect peak.frequency.is_near(frequency, 0.5)
   expect peak.amplitude.is_near(amplitude, 0.01 * amplitude)
+}
+
+pub fn expect_tone(track: Track, to: F64, strongest: F64) {
+  expect track.last().frequency.is_near(to, 0.5)
+  expect track.strongest().amplitude.is_near(strongest, 0.01 * strongest)
+}
+
+pub const settings = Following { max_stray: 20.0 }
+
+pub fn followed(following: Following = settings) -> TrackRules {
+  TrackRules { ..lasting, following }
+}
+
+pub const clear_only = followed(Following { ..settings, leave_out_blended: true })
+
+pub const glide_and_hum: List<Sine> = [Sine(500.0, slope: 100.0), Sine(701.0, 0.4)]
+
+pub const run_up: List<Sine> = [
+  Sine(100.0, slope: 80.0),
+  Sine(200.0, 0.5, slope: 160.0),
+  Sine(300.0, 0.3, slope: 240.0),
+  Sine(600.0, 0.4),
+]
+
+pub fn expect_run_up(tracks: [Track]) {
+  expect_tone(tracks[0], to: 738.6, strongest: 1.0)
+  expect_tone(tracks[1], to: 1477.1, strongest: 0.5)
+  expect_tone(tracks[3], to: 598.4, strongest: 0.403)
 }
