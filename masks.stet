@@ -250,7 +250,7 @@ pub spec fn Spectrogram.suits_edits(self) -> Bool {
 pub spec fn Spectrogram.has_shape_of(self, other: Spectrogram) -> Bool {
   identical(@plan, other.plan)
     and @signal_length == other.signal_length
-    and identical(@baselines, other.baselines)
+    and identical(@tops, other.tops)
     and @frames.size == other.frames.size
     and every frame, bins in @frames { bins.size == other.frames[frame].size }
     and every frame in 0..@frames.size {

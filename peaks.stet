@@ -22,32 +22,27 @@ UnfitWindow is Shown {
   }
 }
 
-// Where a frame's tones lie. It's measured before any edit, since the first bin that a mute spares
-// on a tone's flank looks just like a tone.
-data Baseline {
-  rounding: F64,       // The most that an offset's rounding adds to any bin.
-  is_top: List<Bool>,  // Whether each bin stands above its neighbors.
-}
+// Returns whether each bin stands above its neighbors. That's judged once, before any edit, since
+// the first bin that a mute spares on a tone's flank looks just like a tone.
+fn find_tops(bins: [Complex]) -> List<Bool> {
+  claim are_tops_of(result, bins)
 
-fn Baseline.new(bins: [Complex]) -> Baseline {
-  claim result.marks_tops_of(bins)
-
-  var baseline = Baseline { rounding: rounding_share * bins[0].magnitude(), is_top: [] }
   magnitudes = bins.map(value => value.magnitude())
-  baseline.is_top = List.filled_by(bins.size, bin => {
+  rounding = rounding_share * magnitudes[0]
+  List.filled_by(bins.size, bin => {
     0 < bin < bins.size - 1
-      and baseline.is_crest(magnitudes[bin - 1], magnitudes[bin], magnitudes[bin + 1])
+      and is_stronger(magnitudes[bin], magnitudes[bin - 1], rounding)
+      and not is_stronger(magnitudes[bin + 1], magnitudes[bin], rounding)
   })
-
-  baseline
 }
 
-spec fn Baseline.marks_tops_of(self, bins: [Complex]) -> Bool {
-  @is_top.size == bins.size and every bin, is_top in @is_top {
+spec fn are_tops_of(tops: [Bool], bins: [Complex]) -> Bool {
+  tops.size == bins.size and every bin, is_top in tops {
+    rounding = rounding_share * bins[0].magnitude()
     is_top
       == (0 < bin < bins.size - 1
-        and @is_stronger(bins[bin].magnitude(), bins[bin - 1].magnitude())
-        and not @is_stronger(bins[bin + 1].magnitude(), bins[bin].magnitude()))
+        and is_stronger(bins[bin].magnitude(), bins[bin - 1].magnitude(), rounding)
+        and not is_stronger(bins[bin + 1].magnitude(), bins[bin].magnitude(), rounding))
   }
 }
 
@@ -58,12 +53,10 @@ const rounding_share = 1e-14
 // the same bins tie with an offset as without.
 const tie_share = 1e-7
 
-fn Baseline.is_stronger(self, magnitude: F64, other: F64) -> Bool {
-  magnitude - other > max(tie_share * magnitude, @rounding)
-}
-
-fn Baseline.is_crest(self, below: F64, middle: F64, above: F64) -> Bool {
-  @is_stronger(middle, below) and not @is_stronger(above, middle)
+// `rounding` is the most that an offset's rounding adds to a bin. Without it, a constant would have
+// peaks in its empty bins.
+fn is_stronger(magnitude: F64, other: F64, rounding: F64) -> Bool {
+  magnitude - other > max(tie_share * magnitude, rounding)
 }
 
 // Returns a frame's peaks of at least `min_amplitude`, from low to high. A peak is a bin that was
@@ -100,7 +93,8 @@ fn Spectrogram.find_peaks(self, frame: Int, min_amplitude: F64) -> List<Peak> {
     }
   }
 
-  baseline = @baselines[frame]
+  // A peak is measured from the unedited bins, and then faded as its own cell has been.
+  is_top = @tops[frame]
   bins = @frames[frame]
   unedited = @unedited_bins(frame)
   var peaks = List<Peak>()
@@ -115,35 +109,25 @@ fn Spectrogram.find_peaks(self, frame: Int, min_amplitude: F64) -> List<Peak> {
       }
     }
 
-    if not baseline.is_top[bin] or bins[bin] == Complex {} { continue }
-    if @measure(frame, bin, unedited, min_amplitude) is some(peak) { peaks.push(peak) }
+    if not is_top[bin] or bins[bin] == Complex {} { continue }
+
+    around = [unedited[bin - 1], unedited[bin], unedited[bin + 1]]
+    (below, middle, above) = (around[0].magnitude(), around[1].magnitude(), around[2].magnitude())
+
+    // A tie may have left a neighbor the stronger.
+    refined = @plan.refiner.refine(around, [min(below, middle), middle, min(above, middle)])
+
+    // This only saves time, on the many peaks of noise.
+    if refined.amplitude < min_amplitude { continue }
+
+    amplitude = faded(refined.amplitude, from: middle, to: bins[bin].magnitude())
+    if not (amplitude >= min_amplitude) { continue }
+
+    frequency = (F64(bin) + refined.offset) * @plan.bin_width()
+    peaks.push(Peak { frame, bin, time: @time(frame), frequency, amplitude })
   }
 
   peaks
-}
-
-// Measures a peak from the unedited bins, and fades it as its own cell has been. It's none if it's
-// too weak.
-inline fn Spectrogram.measure(self, frame: Int, bin: Int, source: [Complex], least: F64) -> Peak? {
-  proved require 0 <= frame < @frames.size and 0 < bin < @frames[frame].size - 1
-  proved require identical(source, @unedited_bins(frame))
-
-  spec peak = @peak_at(frame, bin)
-  claim if result is not none { @peak_at(frame, bin) returns _ }
-  claim if peak.amplitude >= least { identical(result, some(peak)) } else { result is none }
-
-  around = [source[bin - 1], source[bin], source[bin + 1]]
-  (below, middle, above) = (around[0].magnitude(), around[1].magnitude(), around[2].magnitude())
-
-  // A tie may have left a neighbor the stronger.
-  refined = @plan.refiner.refine(around, [min(below, middle), middle, min(above, middle)])
-  if refined.amplitude < least { return none }  // This only saves time, on the many peaks of noise.
-
-  amplitude = faded(refined.amplitude, from: middle, to: @frames[frame][bin].magnitude())
-  if not (amplitude >= least) { return none }
-
-  frequency = (F64(bin) + refined.offset) * @plan.bin_width()
-  Peak { frame, bin, time: @time(frame), frequency, amplitude }
 }
 
 // Scales an amplitude as edits scaled its cell's magnitude.
@@ -156,11 +140,12 @@ spec fn Spectrogram.stands_out(self, frame: Int, bin: Int) -> Bool {
   require 0 <= frame < @frames.size
 
   0 < bin < @frames[frame].size - 1
-    and @baselines[frame].is_top.get(bin) == true
+    and @tops[frame].get(bin) == true
     and @frames[frame][bin] != Complex {}
 }
 
-// What the refiner makes of a bin and its two neighbors. Only claims call this.
+// What the refiner makes of a bin and its two neighbors. Only claims call this, and it's kept
+// apart from `find_peaks` so that one slip can't change both.
 fn Spectrogram.peak_at(self, frame: Int, bin: Int) -> Peak {
   require 0 <= frame < @frames.size, 0 < bin < @frames[frame].size - 1
 

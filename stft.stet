@@ -154,13 +154,13 @@ pub type Spectrogram {
   plan: Plan,
   pub readonly signal_length: Size,
   pub readonly frames: List<List<Complex>>,
-  baselines: List<Baseline>,
+  tops: List<List<Bool>>,  // Whether each bin stood above its neighbors before any edit.
   originals: Map<Int, List<Complex>>,  // What each edited frame held before its first edit.
 }
   claim @frames.size == @plan.framing.frame_count(@signal_length)
   claim every bins in @frames { bins.size == @plan.bin_count() }
   claim @signal_length <= 1 << 48  // No list holds more, and a float holds any position exactly.
-  claim @baselines.size == @frames.size
+  claim @tops.size == @frames.size
   claim every _, bins in @originals { bins.size == @plan.bin_count() }
 
 // Transforms a signal of any length. Frames that hang over its ends see the level that it rests at
@@ -174,7 +174,7 @@ pub fn Plan.analyze(self, signal: [F64]) -> Spectrogram fails BadSample {
   }
 
   levels = @end_levels(signal)
-  var frames = List<List<Complex>>(), baselines = List<Baseline>()
+  var frames = List<List<Complex>>(), tops = List<List<Bool>>()
   var tapered = List.filled(@framing.size, 0.0), scratch = @fft.scratch()
   for frame in 0..@framing.frame_count(signal.size) {
     invariant frames.size == frame and tapered.size == @framing.size
@@ -184,11 +184,11 @@ pub fn Plan.analyze(self, signal: [F64]) -> Spectrogram fails BadSample {
     spec before = scratch
     @fft.forward(tapered, edit bins, edit scratch)
     prove identical(bins, @fft.bins_of(tapered, before))  // `transforms` needs this witness.
-    baselines.push(Baseline(bins))
+    tops.push(find_tops(bins))
     frames.push(bins)
   }
 
-  Spectrogram { plan: self, signal_length: signal.size, frames, baselines, originals: Map() }
+  Spectrogram { plan: self, signal_length: signal.size, frames, tops, originals: Map() }
 }
 
 // What frames see before a signal's first sample, and after its last.
@@ -231,7 +231,7 @@ pub spec fn Spectrogram.is_analysis_of(self, signal: [F64], plan: Plan) -> Bool 
   identical(@plan, plan)
     and @signal_length == signal.size
     and every frame, bins in @frames { plan.fft.transforms(plan.input_of(signal, frame), bins) }
-    and every frame, bins in @frames { @baselines[frame].marks_tops_of(bins) }
+    and every frame, bins in @frames { are_tops_of(@tops[frame], bins) }
     and @is_unedited()
 }
 

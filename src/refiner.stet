@@ -144,7 +144,8 @@ fn gain_at(weights: [F64], distance: F64) -> Complex {
   sum / 2.0
 }
 
-// Fourth roots make a peak about as round as the usual logarithms do, and can take a muted bin's 0.
+// Fourth roots make a peak about as round as the usual logarithms do, and can take the 0 of a bin
+// that's in one of the window's nulls.
 fn parabola_top(below: F64, middle: F64, above: F64) -> F64 {
   rise = middle.sqrt().sqrt() - below.sqrt().sqrt()
   fall = middle.sqrt().sqrt() - above.sqrt().sqrt()
