@@ -18,9 +18,9 @@ pub spec fn Spectrogram.has_cell(self, frame: Int, bin: Int) -> Bool {
 }
 
 // Times and frequencies neither overflow nor lose their precision.
-pub spec fn Spectrogram.has_ordinary_scale(self) -> Bool {
-  1e-30 <= @plan.sample_rate <= 1e30 and @signal_length <= 1 << 48
-}
+pub spec fn Spectrogram.has_ordinary_scale(self) -> Bool { @plan.has_ordinary_rate() }
+
+spec fn Plan.has_ordinary_rate(self) -> Bool { 1e-30 <= @sample_rate <= 1e30 }
 
 // A cell starts exactly where its neighbor ends, so they neither overlap nor leave a gap.
 pub proof fn neighbors_meet(spectrogram: Spectrogram, frame: Int, bin: Int) {
@@ -170,7 +170,7 @@ proof fn quotients_rise(low: F64, high: F64, divisor: F64) {
 }
 
 proof fn hertz_rise(plan: Plan, lower: Int, upper: Int) {
-  require 0 <= lower <= upper <= plan.framing.size, 1e-30 <= plan.sample_rate <= 1e30
+  require 0 <= lower <= upper <= plan.framing.size, plan.has_ordinary_rate()
 
   claim 0.0 <= plan.hertz_at(lower)
   claim plan.hertz_at(lower) <= plan.hertz_at(upper)
@@ -190,7 +190,7 @@ proof fn times_rise(spectrogram: Spectrogram, earlier: Int, later: Int) {
 }
 
 proof fn hertz_are_accurate(plan: Plan, half_bins: Int) {
-  require 0 < half_bins < plan.framing.size, 1e-30 <= plan.sample_rate <= 1e30
+  require 0 < half_bins < plan.framing.size, plan.has_ordinary_rate()
 
   claim is_about(2.0 * plan.hertz_at(half_bins) / plan.bin_width(), half_bins)
 }

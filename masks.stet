@@ -40,7 +40,7 @@ pub fn Spectrogram.mute(edit self, muted: Region) fails HopTooLong | BadRegion {
   claim (fails HopTooLong) == not @suits_edits()
   claim succeeds == (@suits_edits() and muted.start <= muted.end and muted.low <= muted.high)
   claim if fails { identical(self, old self) }
-  claim @has_shape_of(old self) and @keeps_zeros_of(old self)
+  claim @has_same_analysis_as(old self) and @keeps_zeros_of(old self)
   claim if succeeds {
     every frame, bins in @frames {
       every bin, value in bins { identical(value, (old self).after_muting(muted, frame, bin)) }
@@ -116,7 +116,7 @@ pub fn Spectrogram.apply_mask(edit self, gain_of: fn(Cell) -> F64) fails HopTooL
     })
 
   claim if fails { identical(self, old self) }
-  claim @has_shape_of(old self) and @keeps_zeros_of(old self)
+  claim @has_same_analysis_as(old self) and @keeps_zeros_of(old self)
   claim if succeeds {
     every frame, bins in old @frames {
       every bin, value in bins {
@@ -181,7 +181,7 @@ fn Spectrogram.replace_frame(edit self, frame: Int, take bins: List<Complex>) {
   proved require 0 <= frame < @frames.size and bins.size == @plan.bin_count()
   proved require @suits_edits()
 
-  claim @has_shape_of(old self)
+  claim @has_same_analysis_as(old self)
   claim every other, values in @frames {
     identical(values, if other == frame { old bins } else { (old @frames)[other] })
   }
@@ -241,13 +241,12 @@ fn Spectrogram.time_in_signal(self, half_samples: Int) -> F64 {
 
 // Each sample has a weight of at least 0.1 in some frame.
 pub spec fn Spectrogram.suits_edits(self) -> Bool {
-  every offset in 0..@plan.framing.hop {
-    keeps_offset(@plan.weights, @plan.framing.hop, offset, 0.1)
-  }
+  all_have_weight(@plan.weights, @plan.framing.hop, promised_edit_weight)
 }
 
-// Nothing differs but the values in the cells, and those were the same before any edit.
-pub spec fn Spectrogram.has_shape_of(self, other: Spectrogram) -> Bool {
+// Both come from the same analysis, with the same plan, tops and unedited bins. Only their edits
+// may differ.
+pub spec fn Spectrogram.has_same_analysis_as(self, other: Spectrogram) -> Bool {
   identical(@plan, other.plan)
     and @signal_length == other.signal_length
     and identical(@tops, other.tops)

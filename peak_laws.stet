@@ -5,9 +5,9 @@ part of stft
 // No edit moves a peak or makes it stronger, and edits to other cells leave it just as it was.
 //
 // `analyze` claims that its result is unedited, and `mute` and `apply_mask` that they keep the
-// shape and the zeros. So these laws cover any number of them, in any order.
+// analysis and the zeros. So these laws cover any number of them, in any order.
 pub proof fn edits_keep_peaks(original: Spectrogram, edited: Spectrogram, frame: Int, least: F64) {
-  require original.is_unedited(), edited.has_shape_of(original)
+  require original.is_unedited(), edited.has_same_analysis_as(original)
   require 0 <= frame < original.frames.size, least >= 0.0, original.plan.measures_tones
 
   claim every before in original.find_peaks(frame, least) {
@@ -26,7 +26,9 @@ pub proof fn edits_keep_peaks(original: Spectrogram, edited: Spectrogram, frame:
 
 // No edit adds a peak: each one that's found after edits was found without them.
 pub proof fn edits_add_no_peak(original: Spectrogram, edited: Spectrogram, frame: Int, least: F64) {
-  require original.is_unedited(), edited.has_shape_of(original), edited.keeps_zeros_of(original)
+  require original.is_unedited(),
+    edited.has_same_analysis_as(original),
+    edited.keeps_zeros_of(original)
   require 0 <= frame < original.frames.size, not least.is_nan(), original.plan.measures_tones
 
   claim if original.find_peaks(frame, least) returns peaks {
@@ -43,7 +45,7 @@ pub proof fn edits_add_no_peak(original: Spectrogram, edited: Spectrogram, frame
 }
 
 proof fn edits_only_fade(original: Spectrogram, edited: Spectrogram, frame: Int, bin: Int) {
-  require original.is_unedited(), edited.has_shape_of(original)
+  require original.is_unedited(), edited.has_same_analysis_as(original)
   require 0 <= frame < original.frames.size, 0 < bin < original.frames[frame].size - 1
 
   claim if original.peak_at(frame, bin) returns before
@@ -59,7 +61,7 @@ proof fn was_as_strong(
   bin: Int,
   least: F64,
 ) {
-  require original.is_unedited(), edited.has_shape_of(original)
+  require original.is_unedited(), edited.has_same_analysis_as(original)
   require 0 <= frame < original.frames.size, 0 < bin < original.frames[frame].size - 1
 
   claim if edited.peak_at(frame, bin) returns after and after.amplitude >= least {

@@ -2,7 +2,7 @@
 
 import ./src/framing { Framing }
 import ./src/real_fft { RealFft }
-import ./src/window as windows { keeps_offset, weights_of }
+import ./src/window { all_have_weight, has_weight, promised_weight, weights_of }
 import ./stft { Complex, Plan, Region, Spectrogram, Window }
 
 pub fn round_trip(plan: Plan, signal: [F64]) -> List<F64> {
@@ -66,7 +66,7 @@ pub fn no_sample_is_lost(
     any frame, bins in result.frames {
       at = sample - Framing { size, hop }.start(frame)
       weights_of(window, size).get(at) is some(weight)
-        and weight.abs() >= 1e-5
+        and weight.abs() >= promised_weight
         and has_input(RealFft(size), bins, at, signal[sample] * weight)
     }
   }
@@ -96,16 +96,16 @@ spec fn has_input(fft: RealFft, bins: [Complex], at: Int, value: F64) -> Bool {
 // What a Plan claims of its window is enough for every sample of every signal, even at its ends.
 pub proof fn every_sample_has_weight(framing: Framing, weights: [F64], length: Size, sample: Size) {
   require weights.size == framing.size, sample < length
-  require every offset in 0..framing.hop { keeps_offset(weights, framing.hop, offset, 1e-5) }
+  require all_have_weight(weights, framing.hop, promised_weight)
 
   claim any frame in 0..framing.frame_count(length) {
-    weights.get(sample - framing.start(frame)) is some(weight) and weight.abs() >= 1e-5
+    weights.get(sample - framing.start(frame)) is some(weight) and weight.abs() >= promised_weight
   }
 
   spec distance = sample + framing.leading_frames() * framing.hop + framing.size / 2
-  prove keeps_offset(weights, framing.hop, distance % framing.hop, 1e-5)
+  prove has_weight(weights, framing.hop, distance % framing.hop, promised_weight)
   prove every at in 0..weights.size {
-    if at % framing.hop == distance % framing.hop and weights[at].abs() >= 1e-5 {
+    if at % framing.hop == distance % framing.hop and weights[at].abs() >= promised_weight {
       any frame in 0..framing.frame_count(length) { sample - framing.start(frame) == at }
     }
   } by {

@@ -13,7 +13,8 @@ import ./src/level { resting_level }
 import ./src/real_fft { RealFft }
 import ./src/refiner { Refined, Refiner, has_one_peak }
 import ./src/window as windows {
-  Reach, first_lost_offset, inverse_weights_of, keeps_offset, weights_of,
+  Reach, all_have_weight, first_faint_offset, inverse_weights_of, promised_edit_weight,
+  promised_weight, weights_of,
 }
 
 pub type Complex = complex.Complex
@@ -59,9 +60,8 @@ pub type Plan {
   claim @sample_rate.is_finite() and @sample_rate > 0.0
   claim @weights.size == @framing.size and @inverse_weights.size == @framing.size
   claim @fft.size == @framing.size
-  claim every offset in 0..@framing.hop { keeps_offset(@weights, @framing.hop, offset, 1e-5) }
-  claim @allows_edits
-    == every offset in 0..@framing.hop { keeps_offset(@weights, @framing.hop, offset, 0.1) }
+  claim all_have_weight(@weights, @framing.hop, promised_weight)
+  claim @allows_edits == all_have_weight(@weights, @framing.hop, promised_edit_weight)
 
 // Plans frames of `size` samples that start `hop` samples apart. A larger size tells closer
 // frequencies apart, and blurs time more. A quarter of the size is a good hop.
@@ -84,7 +84,9 @@ pub fn Plan.new(sample_rate: F64, size: Int, hop: Int, window: Window = :hann) -
   }
 
   weights = weights_of(window, size)
-  if first_lost_offset(weights, hop) is some(offset) { fail :unrecoverable(offset) }
+  if first_faint_offset(weights, hop, windows.min_weight) is some(offset) {
+    fail :unrecoverable(offset)
+  }
 
   // A tone's strength is measured against this sum.
   weight_sum = math.sum(weights)
@@ -105,7 +107,7 @@ pub fn Plan.new(sample_rate: F64, size: Int, hop: Int, window: Window = :hann) -
     fft: RealFft(size),
     refiner,
     measures_tones,
-    allows_edits: first_lost_offset(weights, hop, least: windows.min_edit_weight) is none,
+    allows_edits: first_faint_offset(weights, hop, windows.min_edit_weight) is none,
   }
 }
 
@@ -117,8 +119,7 @@ pub spec fn suits(window: Window, size: Int, hop: Int) -> Bool {
   }
 
   weights = weights_of(window, size)
-  not (math.sum(weights) < 1e-5)
-    and every offset in 0..hop { keeps_offset(weights, hop, offset, 1e-5) }
+  not (math.sum(weights) < promised_weight) and all_have_weight(weights, hop, promised_weight)
 }
 
 // Every part of the plan comes from these choices.

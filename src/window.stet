@@ -20,6 +20,11 @@ pub const min_weight = 1e-5
 // It divides an edit's changes by the weight too. Below this one, they'd grow more than tenfold.
 pub const min_edit_weight = 0.1
 
+// The same two limits, as README.md promises them. Only claims use these, and only code uses those
+// above, so that a slip in either fails a proof.
+pub const promised_weight = 1e-5
+pub const promised_edit_weight = 0.1
+
 pub fn weights_of(window: Window, size: Size) -> List<F64> {
   match window {
     :rectangular => List.filled(size, 1.0)
@@ -51,26 +56,31 @@ fn scaled_to_one(weights: [F64]) -> List<F64> {
 
 // A sample meets the window at positions that are a hop apart. This says that one of them has
 // a weight of at least `least`, for the samples whose first position is `offset`.
-pub spec fn keeps_offset(weights: [F64], hop: Int, offset: Int, least: F64) -> Bool {
+pub spec fn has_weight(weights: [F64], hop: Int, offset: Int, least: F64) -> Bool {
   hop >= 1 and any at in 0..weights.size { at % hop == offset and weights[at].abs() >= least }
 }
 
-// Returns the first offset into a frame whose sample no frame gives a weight of `least`.
-pub fn first_lost_offset(weights: [F64], hop: Size, least: F64 = min_weight) -> Int? {
+// Every sample has a weight of at least `least` in some frame.
+pub spec fn all_have_weight(weights: [F64], hop: Int, least: F64) -> Bool {
+  every offset in 0..hop { has_weight(weights, hop, offset, least) }
+}
+
+// Returns the first offset into a frame whose sample has a weight under `least` in every frame.
+pub fn first_faint_offset(weights: [F64], hop: Size, least: F64) -> Int? {
   require hop >= 1
 
-  claim (result is none) == every offset in 0..hop { keeps_offset(weights, hop, offset, least) }
+  claim (result is none) == all_have_weight(weights, hop, least)
 
-  var is_kept = List.filled(hop, false)
+  var is_weighted = List.filled(hop, false)
   for at, weight in weights {
     invariant every offset in 0..hop {
-      is_kept[offset] == keeps_offset(weights[..at], hop, offset, least)
+      is_weighted[offset] == has_weight(weights[..at], hop, offset, least)
     }
 
-    if weight.abs() >= least { is_kept[at % hop] = true }
+    if weight.abs() >= least { is_weighted[at % hop] = true }
   }
 
-  is_kept.find(false)
+  is_weighted.find(false)
 }
 
 // The first and last positions in a frame whose samples aren't lost.

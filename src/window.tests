@@ -13,13 +13,13 @@ expect has_weights(:custom([0.0, 0.0]), [0.0, 0.0])
 
 test "a hole in a window matters only if no other frame fills it" {
   weights = [1.0, 0.0, 1.0, 0.0, -1.0]
-  expect first_lost_offset(weights, 1) is none
-  expect first_lost_offset(weights, 2) == 1
-  expect first_lost_offset(weights, 3) is none
-  expect first_lost_offset(weights, 4) == 1
+  expect first_faint_offset(weights, 1, min_weight) is none
+  expect first_faint_offset(weights, 2, min_weight) == 1
+  expect first_faint_offset(weights, 3, min_weight) is none
+  expect first_faint_offset(weights, 4, min_weight) == 1
 }
 
 test "a weight that would magnify rounding too much counts as a hole" {
-  expect first_lost_offset([1.0, 1e-5], 2) is none
-  expect first_lost_offset([1.0, 0.9e-5], 2) == 1
+  expect first_faint_offset([1.0, 1e-5], 2, min_weight) is none
+  expect first_faint_offset([1.0, 0.9e-5], 2, min_weight) == 1
 }
