@@ -16,8 +16,8 @@ fn without_blended(take tracks: List<Track>, max_jump: F64) -> List<Track> {
 
   var parts = List<Track>()
   for at, track in take tracks {
+    // The parts so far are those of the tracks so far.
     invariant are_clear_parts_of(parts, (old tracks)[..at], max_jump, 1)
-    invariant every part in parts { steps_within(part.peaks, max_jump) }
     invariant every frame: Int {
       every bin: Int {
         times_used(parts, frame, bin) <= times_used((old tracks)[..at], frame, bin)

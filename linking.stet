@@ -241,6 +241,8 @@ fn end_lost_tracks(
       }
     }
 
+    // This spares the claim on counts a long search.
+    prove identical(tracks_of(open), tracks_of(open[..kept]) + tracks_of(open[kept..]))
     end_tracks(open.split_off(kept), edit ended)
   }
 }

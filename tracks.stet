@@ -114,6 +114,11 @@ pub fn Spectrogram.tracks(self, rules: TrackRules) -> List<Track> fails RulesErr
     any other in all { identical(other, track) }
   }
 
+  // This spares the claim on clear parts a long search.
+  prove every track in all {
+    track.peaks.size < rules.min_peaks or any other in long { identical(other.peaks, track.peaks) }
+  }
+
   long
 }
 
