@@ -43,8 +43,8 @@ fn OpenTrack.bidder(self, frame: Int) -> Bidder {
   }
 }
 
-// Marks the tracks that are crossing in this frame, and excuses it in case they miss it. A track
-// that takes a peak starts its count again.
+// Marks the tracks that are crossing, and excuses this frame for them ahead of linking. One that
+// then takes a peak starts its count again.
 fn mark_crossings(edit open: List<OpenTrack>, frame: Int, following: Following, bin_width: F64) {
   claim identical(tracks_of(open), tracks_of(old open))
   claim open.size == (old open).size and every index, one in open {
